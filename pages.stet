@@ -1,0 +1,63 @@
+// One worker's view of the shared memory: a simulated page table, with copy-on-write.
+
+import hint
+import ./objects { word_bytes }
+
+// In bytes, from a cache line up to the largest page that common hardware has.
+pub type PageSize = Int where 64 <= it <= 1 << 30 and it.is_power_of_two()
+
+// A page has 2 to this power words.
+internal type PageShift = Int where 3 <= it <= 27
+
+internal fn page_shift(size: PageSize) -> PageShift { u64(size / word_bytes).trailing_zeros() }
+
+// The write that made a worker copy a page, as the addresses of the object and of its field.
+internal data Fault { object: Size, address: Size }
+
+internal type Pages {
+  // The memory that all the workers share. It's frozen, so none of them can change it.
+  internal readonly shared: Frozen<List<Int>>,
+  internal readonly shift: PageShift,
+  // For each page, 0 while it's shared, and then the number of its copy, counting from 1.
+  table: List<u32>,
+  // The copied pages, end to end, and the write that caused each.
+  copies: List<Int> = [],
+  internal readonly faults: List<Fault> = [],
+}
+
+internal fn Pages.new(take shared: Frozen<List<Int>>, shift: PageShift) -> Pages {
+  table = List.filled(shared.size.ceil_div(1 << shift), u32(0))
+  Pages { shared, shift, table }
+}
+
+internal fn Pages.count(self) -> Size { @table.size }
+
+internal inline fn Pages.read(self, address: Size) -> Int {
+  require address < @shared.size
+
+  if @table[address >> @shift] == 0 { @shared[address] } else { @copies[@place_in_copies(address)] }
+}
+
+// Writes a field of an object, after copying the field's page if it's still shared.
+internal inline fn Pages.write(edit self, object: Size, address: Size, word: Int) {
+  require address < @shared.size
+
+  if @table[address >> @shift] == 0 { @copy_page(Fault { object, address }) }
+  place = @place_in_copies(address)
+  @copies[place] = word
+}
+
+fn Pages.copy_page(edit self, fault: Fault) {
+  hint.no_inline()
+  page = fault.address >> @shift
+  start = page << @shift
+  end = min(start + (1 << @shift), @shared.size)
+  @copies.extend(@shared[start..end])
+  @faults.push(fault)
+  @copies.grow_to(@faults.size << @shift, 0)  // The last page may be only partly in use.
+  @table[page] = u32(@faults.size)
+}
+
+inline fn Pages.place_in_copies(self, address: Size) -> Int {
+  ((Int(@table[address >> @shift]) - 1) << @shift) + (address & ((1 << @shift) - 1))
+}
