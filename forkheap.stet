@@ -3,7 +3,11 @@
 pub module
 
 import ./objects { Header, KindNumber, Stamp, append_object, no_object, word_bytes }
+import ./pages { page_shift }
+import ./worker { Image }
 
+pub type Worker = worker.Worker
+pub type PageSize = pages.PageSize
 pub type Ref = objects.Ref
 pub type Field = objects.Field
 pub type Problem = objects.Problem
@@ -18,15 +22,16 @@ pub type Kind { heap: u64, number: KindNumber }
 // The heap that's loaded before any worker exists. It's unique so that gigabytes are never copied
 // by accident.
 pub unique type Heap {
+  pub readonly page_size: PageSize,
   stamp: Stamp,
   words: List<Int> = [],
   roots: Map<Text, Size> = Map(),
   kind_names: List<Text> = [],
 }
 
-pub fn Heap.new() -> Heap uses Random {
+pub fn Heap.new(page_size: PageSize = 4096) -> Heap uses Random {
   // The random owner is only there to tell this heap's references from another heap's.
-  Heap { stamp: Stamp { owner: u64(Random.below(Int.max_value())), moves: 0 } }
+  Heap { page_size, stamp: Stamp { owner: u64(Random.below(Int.max_value())), moves: 0 } }
 }
 
 // Returns the kind that has this name, adding it if it's new.
@@ -82,6 +87,20 @@ pub fn Heap.set_root(edit self, name: Str, target: Ref?) fails Problem {
 // The size of all that's been allocated, including garbage.
 pub fn Heap.bytes(self) -> Int { @words.size * word_bytes }
 
+// Ends the loading, and returns the snapshot that workers are cloned from. Every Ref from before is
+// then stale, so workers start from the roots.
+pub fn Heap.arrange(take self) -> Snapshot {
+  Heap { page_size, stamp, words, roots, .. } = take self
+  Snapshot {
+    image: Image {
+      words: Frozen.of(words),
+      shift: page_shift(page_size),
+      stamp: Stamp { ..stamp, moves: stamp.moves + 1 },
+      roots,
+    },
+  }
+}
+
 fn Heap.ref_to(self, address: Size) -> Ref { Ref { address, stamp: @stamp } }
 
 fn Heap.header_of(self, object: Ref) -> Header fails Problem {
@@ -92,3 +111,15 @@ inline fn Heap.address_of_field(self, object: Ref, field: Field) -> Size fails P
   offset = @header_of(object).offset_of(field)
   object.address + offset
 }
+
+// An arranged heap, which never changes. Its memory lasts until it and all its workers are dropped.
+pub unique type Snapshot { image: Image, worker_count: Size = 0 }
+
+// Clones a worker, which starts out sharing every page.
+pub fn Snapshot.fork(edit self) -> Worker {
+  @worker_count += 1
+  Worker.new(@image, @worker_count)
+}
+
+// The size of the memory that the workers share.
+pub fn Snapshot.bytes(self) -> Int { @image.words.size * word_bytes }

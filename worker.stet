@@ -1,0 +1,123 @@
+// A worker: its view of the shared objects, and the private objects that it makes.
+//
+// As in a forked process, the private objects' addresses carry on where the shared ones' end.
+
+import ./objects { Field, Header, Problem, Ref, Stamp, append_object, no_object, word_bytes }
+import ./pages { PageShift, Pages }
+
+// What a worker inherits from the heap.
+internal data Image {
+  words: Frozen<List<Int>>,
+  shift: PageShift,
+  stamp: Stamp,
+  roots: Map<Text, Size>,
+}
+
+// It's unique because a copy would accept the original's references after the two had diverged.
+pub unique type Worker {
+  pages: Pages,
+  shared_stamp: Stamp,
+  private_words: List<Int> = [],
+  private_stamp: Stamp,
+  roots: Map<Text, Size>,
+}
+
+// Each worker of one heap needs a different number.
+internal fn Worker.new(image: Image, number: Size) -> Worker {
+  require number > 0
+
+  Worker {
+    pages: Pages.new(image.words, image.shift),
+    shared_stamp: image.stamp,
+    private_stamp: Stamp { owner: image.stamp.owner + u64(number), moves: 0 },
+    roots: image.roots,
+  }
+}
+
+// Adds a private object with this many references, all empty, and this many numbers, all 0.
+pub fn Worker.allocate(edit self, refs: Int = 0, numbers: Int = 0) -> Ref fails Problem {
+  // Kinds are only for reports, which never name a private object.
+  header = Header.checked(0, refs, numbers)
+  start = append_object(edit @private_words, header)
+  Ref { address: @shared_size() + start, stamp: @private_stamp }
+}
+
+pub fn Worker.ref_count(self, object: Ref) -> Size fails Problem { @header_of(object).refs }
+
+pub fn Worker.number_count(self, object: Ref) -> Size fails Problem { @header_of(object).numbers }
+
+pub fn Worker.number(self, object: Ref, index: Int) -> Int fails Problem {
+  @read(@address_of_field(object, :number(index)))
+}
+
+pub fn Worker.set_number(edit self, object: Ref, index: Int, value: Int) fails Problem {
+  at = @address_of_field(object, :number(index))
+  @write(object, at, value)
+}
+
+// Returns none if the field is empty.
+pub fn Worker.ref(self, object: Ref, index: Int) -> Ref? fails Problem {
+  word = @read(@address_of_field(object, :ref(index)))
+  if word == no_object { none } else { @ref_to(word) }
+}
+
+pub fn Worker.set_ref(edit self, object: Ref, index: Int, target: Ref?) fails Problem {
+  at = @address_of_field(object, :ref(index))
+  word = if target is some(ref) { @address_of(ref) } else { no_object }
+  @write(object, at, word)
+}
+
+pub fn Worker.root(self, name: Str) -> Ref? { @ref_to(try @roots.get(name)) }
+
+// Changes a root for this worker alone, without copying a page. Passing none removes the root.
+pub fn Worker.set_root(edit self, name: Str, target: Ref?) fails Problem {
+  if target is some(ref) { @roots[name] = @address_of(ref) } else { _ = @roots.swap_remove(name) }
+}
+
+// How many of the shared pages this worker has its own copy of.
+pub fn Worker.pages_copied(self) -> Size { @pages.faults.size }
+
+// The size of the private objects, including any garbage.
+pub fn Worker.private_bytes(self) -> Int { @private_words.size * word_bytes }
+
+fn Worker.shared_size(self) -> Size { @pages.shared.size }
+
+inline fn Worker.ref_to(self, address: Size) -> Ref {
+  Ref { address, stamp: if address < @shared_size() { @shared_stamp } else { @private_stamp } }
+}
+
+inline fn Worker.address_of(self, object: Ref) -> Size fails Problem {
+  is_shared = object.stamp.owner == @shared_stamp.owner
+  object.address_under(if is_shared { @shared_stamp } else { @private_stamp })
+}
+
+inline fn Worker.header_of(self, object: Ref) -> Header fails Problem {
+  address = @address_of(object)
+
+  // A header is never written, so there's no need to look for a copy of its page.
+  Header.of_word(
+    if address < @shared_size() {
+      @pages.shared[address]
+    } else {
+      @private_words[address - @shared_size()]
+    }
+  )
+}
+
+inline fn Worker.address_of_field(self, object: Ref, field: Field) -> Size fails Problem {
+  offset = @header_of(object).offset_of(field)
+  object.address + offset
+}
+
+inline fn Worker.read(self, at: Size) -> Int {
+  if at < @shared_size() { @pages.read(at) } else { @private_words[at - @shared_size()] }
+}
+
+inline fn Worker.write(edit self, object: Ref, at: Size, word: Int) {
+  shared_size = @shared_size()
+  if at < shared_size {
+    @pages.write(object.address, at, word)
+  } else {
+    @private_words[at - shared_size] = word
+  }
+}
