@@ -7,6 +7,7 @@ import ./pages { page_shift }
 import ./worker { Image }
 
 pub type Worker = worker.Worker
+pub type Collection = worker.Collection
 pub type PageSize = pages.PageSize
 pub type Ref = objects.Ref
 pub type Field = objects.Field

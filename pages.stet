@@ -1,5 +1,6 @@
 // One worker's view of the shared memory: a simulated page table, with copy-on-write.
 
+import bitset { BitSet }
 import hint
 import ./objects { word_bytes }
 
@@ -23,6 +24,9 @@ internal type Pages {
   // The copied pages, end to end, and the write that caused each.
   copies: List<Int> = [],
   internal readonly faults: List<Fault> = [],
+  // The places in `copies` that refer to a private object. A page may begin in the middle of an
+  // object, so its words alone don't say which of them are references.
+  private_refs: BitSet = BitSet.new(),
 }
 
 internal fn Pages.new(take shared: Frozen<List<Int>>, shift: PageShift) -> Pages {
@@ -45,6 +49,21 @@ internal inline fn Pages.write(edit self, object: Size, address: Size, word: Int
   if @table[address >> @shift] == 0 { @copy_page(Fault { object, address }) }
   place = @place_in_copies(address)
   @copies[place] = word
+}
+
+// The same, for a reference field. This is the collector's write barrier.
+internal inline fn Pages.write_ref(edit self, object: Size, address: Size, word: Int) {
+  require address < @shared.size
+
+  @write(object, address, word)
+  place = @place_in_copies(address)
+  if word >= @shared.size { @private_refs.add(place) } else { @private_refs.remove(place) }
+}
+
+// Replaces each reference to a private object. Only a write can have stored one, so they're all on
+// pages that have been copied already, and no other page is looked at.
+internal fn Pages.update_private_refs(edit self, updated: fn(Int) -> Int) {
+  for place in @private_refs.iter() { @copies[place] = updated(@copies[place]) }
 }
 
 fn Pages.copy_page(edit self, fault: Fault) {

@@ -2,6 +2,7 @@
 //
 // As in a forked process, the private objects' addresses carry on where the shared ones' end.
 
+import ./collector { Collector }
 import ./objects { Field, Header, Problem, Ref, Stamp, append_object, no_object, word_bytes }
 import ./pages { PageShift, Pages }
 
@@ -12,6 +13,10 @@ internal data Image {
   stamp: Stamp,
   roots: Map<Text, Size>,
 }
+
+// What one collection did. The pages that it scanned are the shared ones that the worker has
+// changed.
+pub data Collection { pages_scanned: Size, bytes_kept: Int, bytes_freed: Int }
 
 // It's unique because a copy would accept the original's references after the two had diverged.
 pub unique type Worker {
@@ -52,7 +57,12 @@ pub fn Worker.number(self, object: Ref, index: Int) -> Int fails Problem {
 
 pub fn Worker.set_number(edit self, object: Ref, index: Int, value: Int) fails Problem {
   at = @address_of_field(object, :number(index))
-  @write(object, at, value)
+  shared_size = @shared_size()
+  if at < shared_size {
+    @pages.write(object.address, at, value)
+  } else {
+    @private_words[at - shared_size] = value
+  }
 }
 
 // Returns none if the field is empty.
@@ -64,7 +74,12 @@ pub fn Worker.ref(self, object: Ref, index: Int) -> Ref? fails Problem {
 pub fn Worker.set_ref(edit self, object: Ref, index: Int, target: Ref?) fails Problem {
   at = @address_of_field(object, :ref(index))
   word = if target is some(ref) { @address_of(ref) } else { no_object }
-  @write(object, at, word)
+  shared_size = @shared_size()
+  if at < shared_size {
+    @pages.write_ref(object.address, at, word)
+  } else {
+    @private_words[at - shared_size] = word
+  }
 }
 
 pub fn Worker.root(self, name: Str) -> Ref? { @ref_to(try @roots.get(name)) }
@@ -72,6 +87,23 @@ pub fn Worker.root(self, name: Str) -> Ref? { @ref_to(try @roots.get(name)) }
 // Changes a root for this worker alone, without copying a page. Passing none removes the root.
 pub fn Worker.set_root(edit self, name: Str, target: Ref?) fails Problem {
   if target is some(ref) { @roots[name] = @address_of(ref) } else { _ = @roots.swap_remove(name) }
+}
+
+// Frees the private objects that neither a root nor a shared object leads to. It's the only call
+// that moves them, so it makes every Ref to a private object stale. Refs to shared objects last.
+pub fn Worker.collect(edit self) -> ignorable Collection {
+  bytes_before = @private_bytes()
+  var collector = Collector.new(@shared_size(), @private_words.take())
+  for _, edit address in @roots { address = collector.keep(address) }
+  @pages.update_private_refs(word => collector.keep(word))
+  @private_words = collector.finish()
+  @private_stamp.moves += 1
+
+  Collection {
+    pages_scanned: @pages_copied(),
+    bytes_kept: @private_bytes(),
+    bytes_freed: bytes_before - @private_bytes(),
+  }
 }
 
 // How many of the shared pages this worker has its own copy of.
@@ -111,13 +143,4 @@ inline fn Worker.address_of_field(self, object: Ref, field: Field) -> Size fails
 
 inline fn Worker.read(self, at: Size) -> Int {
   if at < @shared_size() { @pages.read(at) } else { @private_words[at - @shared_size()] }
-}
-
-inline fn Worker.write(edit self, object: Ref, at: Size, word: Int) {
-  shared_size = @shared_size()
-  if at < shared_size {
-    @pages.write(object.address, at, word)
-  } else {
-    @private_words[at - shared_size] = word
-  }
 }
