@@ -2,6 +2,7 @@
 
 pub module
 
+import ./compactor
 import ./objects { Header, KindNumber, Stamp, append_object, no_object, word_bytes }
 import ./pages { page_shift }
 import ./worker { Image }
@@ -88,9 +89,10 @@ pub fn Heap.set_root(edit self, name: Str, target: Ref?) fails Problem {
 // The size of all that's been allocated, including garbage.
 pub fn Heap.bytes(self) -> Int { @words.size * word_bytes }
 
-// Ends the loading, and returns the snapshot that workers are cloned from. Every Ref from before is
-// then stale, so workers start from the roots.
+// Ends the loading, drops what no root leads to, and returns the snapshot that workers are cloned
+// from. Every Ref from before is then stale, so workers start from the roots.
 pub fn Heap.arrange(take self) -> Snapshot {
+  compactor.compact(edit @words, edit @roots)
   Heap { page_size, stamp, words, roots, .. } = take self
   Snapshot {
     image: Image {
