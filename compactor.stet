@@ -1,24 +1,38 @@
-// Arranges the heap in place: marks what the roots reach, and slides it down over the garbage.
+// Arranges the heap in place. The quiet objects that the roots reach slide down over the garbage,
+// and the written ones follow them, starting on a page of their own. Both keep the order of
+// loading.
 //
-// An object's new address is the number of live words before it, which comes from a bitmap and a
-// running count. So one pass can both move the objects and mend their references, and gigabytes are
-// arranged without a second copy of them.
+// An object's new address is the number of words of its own sort before it, which comes from a
+// bitmap and a running count. So one pass can both move the objects and mend their references, and
+// only the written objects are ever held twice.
 
+import bitset { BitSet }
 import ./objects { Header, no_object }
+import ./pages { PageShift }
 
-// Describes 64 words of the heap, with a bit for each.
-type Block { live: u64 = 0, live_before: Size = 0 }
+// Describes 64 words of the heap, with a bit for each. The written words are among the live ones.
+// It also says where the block's first quiet word and its first written word will go.
+type Block { live: u64 = 0, written: u64 = 0, quiet_to: Size = 0, written_to: Size = 0 }
 
 // The reference fields of one object that marking hasn't followed yet.
 type Unvisited { at: Size, end: Size }
 
-internal fn compact(edit words: List<Int>, edit roots: Map<Text, Size>) {
+// `written` has the addresses of the written objects. Returns the address at which they now start,
+// which is the end of the heap if there are none.
+internal fn compact(
+  edit words: List<Int>,
+  edit roots: Map<Text, Size>,
+  written: BitSet,
+  shift: PageShift,
+) -> Size {
   var blocks = List.filled(words.size.ceil_div(64), Block {})
   for _, root in roots { mark_from(root, words, edit blocks) }
-  plan_moves(edit blocks)
-  move_objects(edit words, blocks)
+  mark_written(written, words, edit blocks)
+  written_start = plan_moves(edit blocks, shift)
+  move_objects(edit words, blocks, written_start)
   for _, edit root in roots { root = new_address(blocks, root) }
   words.shrink_to_fit()
+  written_start
 }
 
 fn mark_from(root: Size, words: [Int], edit blocks: [Block]) {
@@ -41,15 +55,38 @@ inline fn mark(address: Size, words: [Int], edit blocks: [Block], edit stack: Li
   }
 }
 
-fn plan_moves(edit blocks: [Block]) {
-  var live_words = 0
-  for edit block in blocks {
-    block.live_before = live_words
-    live_words += block.live.count_ones()
+fn mark_written(written: BitSet, words: [Int], edit blocks: [Block]) {
+  for address in written.iter() {
+    if not is_live(blocks, address) { continue }
+    end = address + Header.of_word(words[address]).size()
+    each_mask(address, end, (block, mask) => { blocks[block].written |= mask })
   }
 }
 
-fn move_objects(edit words: List<Int>, blocks: [Block]) {
+// Fills in where each block's words will go, and returns where the written ones start.
+fn plan_moves(edit blocks: [Block], shift: PageShift) -> Size {
+  var quiet_to = 0, has_written = false
+  for edit block in blocks {
+    block.quiet_to = quiet_to
+    quiet_to += block.quiet().count_ones()
+    has_written = has_written or block.written != 0
+  }
+
+  if not has_written { return quiet_to }
+
+  written_start = quiet_to.round_up(1 << shift)
+  var written_to = written_start
+  for edit block in blocks {
+    block.written_to = written_to
+    written_to += block.written.count_ones()
+  }
+
+  written_start
+}
+
+fn move_objects(edit words: List<Int>, blocks: [Block], written_start: Size) {
+  // The written objects wait here, since their new place may still hold objects that haven't moved.
+  var written_words = List<Int>()
   var from = 0, to = 0
   while from < words.size {
     header = Header.of_word(words[from])
@@ -59,19 +96,36 @@ fn move_objects(edit words: List<Int>, blocks: [Block]) {
         if target != no_object { target = new_address(blocks, target) }
       }
 
-      words.copy_items(from, to, size)
-      to += size
+      if is_written(blocks, from) {
+        written_words.extend(words[from..from + size])
+      } else {
+        words.copy_items(from, to, size)
+        to += size
+      }
     }
 
     from += size
   }
 
   words.truncate(to)
+  words.grow_to(written_start, 0)
+  words.extend(written_words)
 }
 
 inline fn new_address(blocks: [Block], address: Size) -> Size {
   block = blocks[address / 64]
-  block.live_before + (block.live & (bit_of(address) - 1)).count_ones()
+  earlier = bit_of(address) - 1
+  if is_written(blocks, address) {
+    block.written_to + (block.written & earlier).count_ones()
+  } else {
+    block.quiet_to + (block.quiet() & earlier).count_ones()
+  }
+}
+
+fn Block.quiet(self) -> u64 { @live & ~@written }
+
+inline fn is_written(blocks: [Block], address: Size) -> Bool {
+  blocks[address / 64].written & bit_of(address) != 0
 }
 
 inline fn is_live(blocks: [Block], address: Size) -> Bool {

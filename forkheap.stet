@@ -2,6 +2,7 @@
 
 pub module
 
+import bitset { BitSet }
 import ./compactor
 import ./objects { Header, KindNumber, Stamp, append_object, no_object, word_bytes }
 import ./pages { page_shift }
@@ -29,6 +30,9 @@ pub unique type Heap {
   words: List<Int> = [],
   roots: Map<Text, Size> = Map(),
   kind_names: List<Text> = [],
+  // The addresses of the objects that a rehearsal has written.
+  written: BitSet = BitSet.new(),
+  worker_count: Size = 0,
 }
 
 pub fn Heap.new(page_size: PageSize = 4096) -> Heap uses Random {
@@ -89,19 +93,33 @@ pub fn Heap.set_root(edit self, name: Str, target: Ref?) fails Problem {
 // The size of all that's been allocated, including garbage.
 pub fn Heap.bytes(self) -> Int { @words.size * word_bytes }
 
-// Ends the loading, drops what no root leads to, and returns the snapshot that workers are cloned
-// from. Every Ref from before is then stale, so workers start from the roots.
+// Runs a job in a throwaway worker, to learn which objects it writes. The heap's contents stay as
+// they were. What several rehearsals learn adds up, and includes the writes of a job that fails.
+pub fn Heap.rehearse<E>(edit self, job: fn(edit Worker) fails E) fails E {
+  // The worker is lent the heap's own memory, which is taken back without a copy once it's gone.
+  words = Frozen.of(@words.take())
+  @worker_count += 1
+  var stand_in = Worker.new(@image(words, @stamp, words.size), @worker_count)
+  stand_in.start_rehearsal()
+  var failure: E? = none
+  job(edit stand_in) catch e { failure = e }
+  @written.add_all(stand_in.end_rehearsal(@stamp))
+  @words = words.into_owned()
+  if take failure is some(e) { fail e }
+}
+
+// Ends the loading, and returns the snapshot that workers are cloned from. It drops what no root
+// leads to, and puts the objects that were written in rehearsal on pages of their own. Every Ref
+// from before is then stale, so workers start from the roots.
 pub fn Heap.arrange(take self) -> Snapshot {
-  compactor.compact(edit @words, edit @roots)
-  Heap { page_size, stamp, words, roots, .. } = take self
-  Snapshot {
-    image: Image {
-      words: Frozen.of(words),
-      shift: page_shift(page_size),
-      stamp: Stamp { ..stamp, moves: stamp.moves + 1 },
-      roots,
-    },
-  }
+  written_start = compactor.compact(edit @words, edit @roots, @written, page_shift(@page_size))
+  words = Frozen.of(@words.take())
+  stamp = Stamp { ..@stamp, moves: @stamp.moves + 1 }
+  Snapshot { image: @image(words, stamp, written_start), worker_count: @worker_count }
+}
+
+fn Heap.image(self, take words: Frozen<List<Int>>, stamp: Stamp, written_start: Size) -> Image {
+  Image { words, shift: page_shift(@page_size), stamp, roots: @roots, written_start }
 }
 
 fn Heap.ref_to(self, address: Size) -> Ref { Ref { address, stamp: @stamp } }
@@ -116,7 +134,7 @@ inline fn Heap.address_of_field(self, object: Ref, field: Field) -> Size fails P
 }
 
 // An arranged heap, which never changes. Its memory lasts until it and all its workers are dropped.
-pub unique type Snapshot { image: Image, worker_count: Size = 0 }
+pub unique type Snapshot { image: Image, worker_count: Size }
 
 // Clones a worker, which starts out sharing every page.
 pub fn Snapshot.fork(edit self) -> Worker {
@@ -126,3 +144,13 @@ pub fn Snapshot.fork(edit self) -> Worker {
 
 // The size of the memory that the workers share.
 pub fn Snapshot.bytes(self) -> Int { @image.words.size * word_bytes }
+
+// The numbers of the first and the last page that an object is on.
+pub data PageSpan { first: Size, last: Size }
+
+// Says where a shared object lies, given a Ref from any of this snapshot's workers.
+pub fn Snapshot.pages_of(self, object: Ref) -> PageSpan fails Problem {
+  start = object.address_under(@image.stamp)
+  end = start + Header.of_word(@image.words[start]).size()
+  PageSpan { first: start >> @image.shift, last: (end - 1) >> @image.shift }
+}

@@ -27,6 +27,8 @@ internal type Pages {
   // The places in `copies` that refer to a private object. A page may begin in the middle of an
   // object, so its words alone don't say which of them are references.
   private_refs: BitSet = BitSet.new(),
+  // In a rehearsal, the addresses of the objects that have been written.
+  internal written_objects: BitSet? = none,
 }
 
 internal fn Pages.new(take shared: Frozen<List<Int>>, shift: PageShift) -> Pages {
@@ -46,6 +48,7 @@ internal inline fn Pages.read(self, address: Size) -> Int {
 internal inline fn Pages.write(edit self, object: Size, address: Size, word: Int) {
   require address < @shared.size
 
+  if edit @written_objects is some(written) { written.add(object) }
   if @table[address >> @shift] == 0 { @copy_page(Fault { object, address }) }
   place = @place_in_copies(address)
   @copies[place] = word

@@ -2,6 +2,7 @@
 //
 // As in a forked process, the private objects' addresses carry on where the shared ones' end.
 
+import bitset { BitSet }
 import ./collector { Collector }
 import ./objects { Field, Header, Problem, Ref, Stamp, append_object, no_object, word_bytes }
 import ./pages { PageShift, Pages }
@@ -12,6 +13,8 @@ internal data Image {
   shift: PageShift,
   stamp: Stamp,
   roots: Map<Text, Size>,
+  // The objects from this address on were written in rehearsal.
+  written_start: Size,
 }
 
 // What one collection did. The pages that it scanned are the shared ones that the worker has
@@ -37,6 +40,15 @@ internal fn Worker.new(image: Image, number: Size) -> Worker {
     private_stamp: Stamp { owner: image.stamp.owner + u64(number), moves: 0 },
     roots: image.roots,
   }
+}
+
+// Makes the worker note which shared objects it writes.
+internal fn Worker.start_rehearsal(edit self) { @pages.written_objects = BitSet.new() }
+
+// Returns the addresses of those objects.
+internal fn Worker.end_rehearsal(take self, heap: Stamp) -> BitSet {
+  if @shared_stamp != heap { panic("a rehearsal's job must not replace its worker") }
+  @pages.written_objects.take() else panic("only a rehearsal's worker has its heap's stamp")
 }
 
 // Adds a private object with this many references, all empty, and this many numbers, all 0.

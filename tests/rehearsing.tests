@@ -1,0 +1,67 @@
+import forkheap { PageSpan, Ref, Worker }
+import ./fixtures { account, heap_of_accounts }
+
+fn pay_every_fifth_account(edit worker: Worker) {
+  for n in 0..40 by 5 { worker.set_number(account(worker, n), 0, 0) }
+}
+
+test "written objects sit together, so the same job copies fewer pages" {
+  var unrehearsed = heap_of_accounts(40).arrange()
+  var before = unrehearsed.fork()
+  pay_every_fifth_account(edit before)
+  expect before.pages_copied() == 8
+
+  var heap = heap_of_accounts(40)
+  heap.rehearse((edit worker) => pay_every_fifth_account(edit worker))
+  var snapshot = heap.arrange()
+  var after = snapshot.fork()
+  pay_every_fifth_account(edit after)
+  expect after.pages_copied() == 3
+
+  // The quiet objects are 41 + 32 * 3 words, which is one word more than 17 pages.
+  expect snapshot.pages_of(account(after, 39)) == PageSpan { first: 16, last: 17 }
+  expect snapshot.pages_of(account(after, 0)) == PageSpan { first: 18, last: 18 }
+  expect snapshot.bytes() == (18 + 3) * 64
+}
+
+test "a rehearsal leaves the data and the roots as they were" {
+  var heap = heap_of_accounts(2)
+  var leaked: Ref? = none
+  heap.rehearse((edit worker) => {
+    leaked = worker.allocate()
+    worker.set_number(account(worker, 1), 0, 7)
+    worker.set_ref(account(worker, 1), 0, leaked)
+    worker.set_root("accounts", none)
+    worker.collect()
+  })
+
+  expect heap.set_root("leaked", leaked) fails :foreign_ref
+  var snapshot = heap.arrange()
+  var worker = snapshot.fork()
+  expect worker.number(account(worker, 1), 0) == 100 and worker.ref(account(worker, 1), 0) is none
+  expect worker.set_root("leaked", leaked) fails :foreign_ref
+}
+
+data OutOfPaper {}
+
+test "rehearsals add up, even one that fails or writes the value that was there" {
+  var heap = heap_of_accounts(8)
+  heap.rehearse((edit worker) => worker.set_ref(account(worker, 1), 0, none))
+  expect heap.rehearse((edit worker) => {
+    worker.set_number(account(worker, 4), 0, 1)
+    fail OutOfPaper {}
+  }) fails OutOfPaper {}
+
+  var snapshot = heap.arrange()
+  worker = snapshot.fork()
+  on_last_page =
+    List.filled_by(8, n => n).filter(n => snapshot.pages_of(account(worker, n)).last == 4)
+  expect on_last_page == [1, 4] and worker.number(account(worker, 4), 0) == 100
+}
+
+test "a written object that becomes garbage takes no page" {
+  var heap = heap_of_accounts(1)
+  heap.rehearse((edit worker) => worker.set_number(account(worker, 0), 0, 1))
+  heap.set_ref(heap.root("accounts") else panic("the fixture sets it"), 0, none)
+  expect heap.arrange().bytes() == 16
+}
