@@ -6,10 +6,13 @@ import bitset { BitSet }
 import ./compactor
 import ./objects { Header, KindNumber, Stamp, append_object, no_object, word_bytes }
 import ./pages { page_shift }
+import ./report
 import ./worker { Image }
 
 pub type Worker = worker.Worker
 pub type Collection = worker.Collection
+pub type Report = report.Report
+pub type CopyingWrite = report.CopyingWrite
 pub type PageSize = pages.PageSize
 pub type Ref = objects.Ref
 pub type Field = objects.Field
@@ -119,7 +122,14 @@ pub fn Heap.arrange(take self) -> Snapshot {
 }
 
 fn Heap.image(self, take words: Frozen<List<Int>>, stamp: Stamp, written_start: Size) -> Image {
-  Image { words, shift: page_shift(@page_size), stamp, roots: @roots, written_start }
+  Image {
+    words,
+    shift: page_shift(@page_size),
+    stamp,
+    roots: @roots,
+    written_start,
+    kind_names: Frozen.of(@kind_names),
+  }
 }
 
 fn Heap.ref_to(self, address: Size) -> Ref { Ref { address, stamp: @stamp } }
@@ -140,6 +150,18 @@ pub unique type Snapshot { image: Image, worker_count: Size }
 pub fn Snapshot.fork(edit self) -> Worker {
   @worker_count += 1
   Worker.new(@image, @worker_count)
+}
+
+// Reports on these workers together.
+pub fn Snapshot.report(self, workers: [Worker]) -> Report fails Problem {
+  var writes = List<CopyingWrite>()
+  for position, member in workers {
+    if not member.is_clone_of(@image) { fail :foreign_worker }
+    writes.append(member.copying_writes(position))
+  }
+
+  page_size = word_bytes << @image.shift
+  Report.of(workers.size, page_size, @bytes().ceil_div(page_size), writes)
 }
 
 // The size of the memory that the workers share.

@@ -24,6 +24,7 @@ pub type Problem =
   | stale_ref
   | foreign_ref
   | foreign_kind
+  | foreign_worker
   | no_such_field(Field)
   | bad_field_count(Int)
   | too_many_kinds
@@ -35,6 +36,7 @@ Problem is Shown {
         "the object may have moved since this reference was made; get it again from a root"
       :foreign_ref => "the reference belongs to another worker or another heap"
       :foreign_kind => "the kind belongs to another heap"
+      :foreign_worker => "the worker wasn't cloned from this snapshot"
       :no_such_field(:ref(index)) => "the object has no reference {index}"
       :no_such_field(:number(index)) => "the object has no number {index}"
       :bad_field_count(count) => "a count of fields must be from 0 to {max_fields}, not {count}"
@@ -90,6 +92,13 @@ internal inline fn Header.offset_of(self, field: Field) -> Size fails Problem {
     :number(index) if 0 <= index < @numbers => 1 + @refs + index
     :ref(_) | :number(_) => fail :no_such_field(field)
   }
+}
+
+// Returns the field that's this many words past the header.
+internal fn Header.field_at(self, offset: Size) -> Field {
+  require 1 <= offset < @size()
+
+  if offset <= @refs { :ref(offset - 1) } else { :number(offset - 1 - @refs) }
 }
 
 // Adds an object whose references are empty and whose numbers are 0, and returns where it starts.

@@ -6,6 +6,7 @@ import bitset { BitSet }
 import ./collector { Collector }
 import ./objects { Field, Header, Problem, Ref, Stamp, append_object, no_object, word_bytes }
 import ./pages { PageShift, Pages }
+import ./report { CopyingWrite, Report }
 
 // What a worker inherits from the heap.
 internal data Image {
@@ -15,6 +16,7 @@ internal data Image {
   roots: Map<Text, Size>,
   // The objects from this address on were written in rehearsal.
   written_start: Size,
+  kind_names: Frozen<List<Text>>,
 }
 
 // What one collection did. The pages that it scanned are the shared ones that the worker has
@@ -28,6 +30,8 @@ pub unique type Worker {
   private_words: List<Int> = [],
   private_stamp: Stamp,
   roots: Map<Text, Size>,
+  written_start: Size,
+  kind_names: Frozen<List<Text>>,
 }
 
 // Each worker of one heap needs a different number.
@@ -39,6 +43,8 @@ internal fn Worker.new(image: Image, number: Size) -> Worker {
     shared_stamp: image.stamp,
     private_stamp: Stamp { owner: image.stamp.owner + u64(number), moves: 0 },
     roots: image.roots,
+    written_start: image.written_start,
+    kind_names: image.kind_names,
   }
 }
 
@@ -123,6 +129,28 @@ pub fn Worker.pages_copied(self) -> Size { @pages.faults.size }
 
 // The size of the private objects, including any garbage.
 pub fn Worker.private_bytes(self) -> Int { @private_words.size * word_bytes }
+
+// Reports on this worker alone. Snapshot.report covers several.
+pub fn Worker.report(self) -> Report {
+  Report.of(1, word_bytes << @pages.shift, @pages.count(), @copying_writes(0))
+}
+
+internal fn Worker.is_clone_of(self, image: Image) -> Bool { @shared_stamp == image.stamp }
+
+// Returns a write for each copied page, oldest first.
+internal fn Worker.copying_writes(self, position: Size) -> List<CopyingWrite> {
+  @pages.faults.map(fault => {
+    header = Header.of_word(@pages.shared[fault.object])
+    CopyingWrite {
+      worker: position,
+      page: fault.address >> @pages.shift,
+      object: @ref_to(fault.object),
+      kind: @kind_names[header.kind],
+      field: header.field_at(fault.address - fault.object),
+      was_rehearsed: fault.object >= @written_start,
+    }
+  })
+}
 
 fn Worker.shared_size(self) -> Size { @pages.shared.size }
 
