@@ -1,0 +1,226 @@
+// Loads, rehearses, arranges and works on a heap and on the plain model, and compares the two.
+
+import forkheap { Field, Heap, PageSize, Ref, Snapshot, Worker }
+import random
+import ./model { Model }
+
+// A u8 that stands for an object or a field picks among those that there are.
+type Step =
+  | allocate(u8, u8)
+  | set_number(u8, u8, Int)
+  | set_ref(u8, u8, u8?)
+  | set_root(u8, u8?)
+  | collect
+
+data Write { id: Int, field: Field }
+
+// A worker beside its model, with the Ref of each object that it can still use.
+type Pair {
+  worker: Worker,
+  model: Model,
+  shared: List<Int>,
+  refs: Map<Int, Ref> = Map(),
+  shared_writes: List<Write> = [],
+}
+
+fn Pair.pick(self, choice: u8) -> Int? {
+  if @refs.is_empty() { none } else { @refs.keys()[Int(choice) % @refs.size] }
+}
+
+fn Pair.ref_of(self, id: Int?) -> Ref? { @refs[try id] }
+
+fn Pair.take_step(edit self, step: Step) {
+  match step {
+    :allocate(refs, numbers) => {
+      id = @model.allocate(refs % 4, numbers % 4)
+      @refs[id] = @worker.allocate(refs % 4, numbers % 4)
+    }
+    :set_number(object, field, value) => {
+      id = @pick(object) else return
+      if @model.objects[id].numbers.is_empty() { return }
+      index = Int(field) % @model.objects[id].numbers.size
+      @model.objects[id].numbers[index] = value
+      @worker.set_number(@refs[id], index, value)
+      if @shared.has(id) { @shared_writes.push(Write { id, field: :number(index) }) }
+    }
+    :set_ref(object, field, choice) => {
+      id = @pick(object) else return
+      if @model.objects[id].refs.is_empty() { return }
+      index = Int(field) % @model.objects[id].refs.size
+      target = if choice is some(picked) { @pick(picked) } else { none }
+      @model.objects[id].refs[index] = target
+      @worker.set_ref(@refs[id], index, @ref_of(target))
+      if @shared.has(id) { @shared_writes.push(Write { id, field: :ref(index) }) }
+    }
+    :set_root(name, choice) => {
+      target = if choice is some(picked) { @pick(picked) } else { none }
+      @model.set_root("root {name % 4}", target)
+      @worker.set_root("root {name % 4}", @ref_of(target))
+    }
+    :collect => @collect()
+  }
+}
+
+fn Pair.collect(edit self) {
+  before = @worker.report()
+  collection = @worker.collect()
+  expect @worker.report() == before and collection.pages_scanned == before.pages_copied
+
+  survivors = @model.reachable(@shared).filter(id => not @shared.has(id))
+  expect collection.bytes_kept == survivors.sum(id => @model.bytes_of(id))
+  @refs.retain((id, _) => @shared.has(id))
+  @compare()
+}
+
+// Walks both graphs from the roots and the known objects, and learns the Refs that it's missing.
+fn Pair.compare(edit self) {
+  var pending = @refs.map((id, ref) => (some(id), some(ref))), seen = Set<Int>()
+  for n in 0..4 {
+    pending.push((@model.roots.get("root {n}").map(id => id), @worker.root("root {n}")))
+  }
+
+  while pending.pop() is some((expected, found)) {
+    expect (expected is none) == (found is none)
+    id = expected else continue
+    ref = found else continue
+    expect @refs.get_or_insert(id, ref) == ref
+    if seen.has(id) { continue }
+    seen.add(id)
+
+    object = @model.objects[id]
+    expect List.filled_by(@worker.number_count(ref), n => @worker.number(ref, n)) == object.numbers
+    expect @worker.ref_count(ref) == object.refs.size
+    for n, target in object.refs { pending.push((target, @worker.ref(ref, n))) }
+  }
+
+  expect Set.of(@refs.values()).size == @refs.size
+}
+
+// Loads a random graph, with some garbage and some objects that span several pages.
+fn load(edit rng: random.Rng, edit heap: Heap) -> Model {
+  var model = Model {}, refs = List<Ref>()
+  for id in 0..1 + rng.below(40) {
+    most = if rng.below(10) == 0 { 70 } else { 4 }
+    (ref_count, number_count) = (rng.below(most), rng.below(most))
+    _ = model.allocate(ref_count, number_count)
+    refs.push(heap.allocate(heap.kind("kind {id}"), ref_count, number_count))
+  }
+
+  for id, edit object in model.objects {
+    for n, edit number in object.numbers {
+      number = rng.below(400) - 2  // These are easy to mistake for addresses.
+      heap.set_number(refs[id], n, number)
+    }
+
+    for n, edit target in object.refs {
+      if rng.below(5) > 0 { target = rng.below(refs.size) }
+      heap.set_ref(refs[id], n, target.map(other => refs[other]))
+    }
+  }
+
+  for n in 0..3 {
+    id = rng.below(refs.size)
+    model.set_root("root {n}", id)
+    heap.set_root("root {n}", refs[id])
+  }
+
+  model
+}
+
+fn new_pair(take worker: Worker, model: Model) -> Pair {
+  var pair = Pair { worker, model, shared: model.reachable([]) }
+  pair.compare()
+  pair
+}
+
+// Returns the ids of the objects that the steps wrote. A Pair owns its worker, so the rehearsal's
+// is swapped with a spare one while it runs.
+fn rehearse(edit heap: Heap, model: Model, steps: [Step]) -> Set<Int> {
+  var written = Set<Int>(), spares = Heap.new().arrange()
+  heap.rehearse((edit worker) => {
+    var pair = new_pair(replace(edit worker, spares.fork()), model)
+    for step in steps { pair.take_step(step) }
+    pair.compare()
+    written = Set.of(pair.shared_writes.map(write => write.id))
+    swap(edit worker, edit pair.worker)
+  })
+
+  written
+}
+
+fn expect_separate_pages(snapshot: Snapshot, pair: Pair, written: Set<Int>) {
+  var page_is_written = Map<Int, Bool>()
+  for id in pair.shared {
+    span = snapshot.pages_of(pair.refs[id])
+    for page in span.first..=span.last {
+      expect page_is_written.get_or_insert(page, written.has(id)) == written.has(id)
+    }
+  }
+}
+
+fn expect_exact_report(pair: Pair, written: Set<Int>, starts: Map<Int, Int>, page_size: Size) {
+  var first_writes = Map<Int, Write>()
+  for write in pair.shared_writes {
+    words_before = match write.field {
+      :ref(index) => 1 + index
+      :number(index) => 1 + pair.model.objects[write.id].refs.size + index
+    }
+
+    _ = first_writes.get_or_insert((starts[write.id] + 8 * words_before) / page_size, write)
+  }
+
+  report = pair.worker.report()
+  expect report.pages_copied == first_writes.size
+  expect report.pages_shared == report.pages - first_writes.size
+  expect report.writes.map(write => write.page) == first_writes.keys()
+  for found in report.writes {
+    write = first_writes[found.page]
+    expect found.object == pair.refs[write.id] and found.field == write.field
+    expect found.kind == "kind {write.id}" and found.was_rehearsed == written.has(write.id)
+  }
+}
+
+fn run_whole_life(seed: u32, rehearsal: [Step], work: [(u8, Step)]) {
+  var rng = random.new(seed)
+  page_size: PageSize = 64 << rng.below(4)
+  var heap = Heap.new(page_size)
+  model = load(edit rng, edit heap)
+  written = rehearse(edit heap, model, rehearsal)
+
+  var snapshot = heap.arrange()
+  var pairs = List.filled_by(3, _ => new_pair(snapshot.fork(), model))
+  expect_separate_pages(snapshot, pairs[0], written)
+
+  for (who, step) in work { pairs[who % 3].take_step(step) }
+  pairs.push(new_pair(snapshot.fork(), model))
+  for edit pair in pairs {
+    pair.compare()
+    pair.collect()
+    expect_exact_report(pair, written, model.layout(written, page_size), page_size)
+  }
+}
+
+test "a heap agrees with the model" (seed: u32, rehearsal: List<Step>, work: List<(u8, Step)>) {
+  run_whole_life(seed, rehearsal, work)
+}
+
+fn random_step(edit rng: random.Rng) -> Step {
+  (a, b, c) = (u8(rng.below(256)), u8(rng.below(256)), u8(rng.below(256)))
+  target = if rng.below(8) == 0 { none } else { some(c) }
+  match rng.below(20) {
+    0..=5 => :allocate(a, b)
+    6..=8 => :set_number(a, b, rng.below(400) - 2)
+    9..=17 => :set_ref(a, b, target)
+    18 => :set_root(a, target)
+    else => :collect
+  }
+}
+
+// Generated lists are short, and seldom leave private objects to outlive several collections.
+test "a heap agrees with the model over long runs" {
+  seed = each(0..40)
+  var rng = random.new(1000 + seed)
+  rehearsal = List.filled_by(seed, _ => random_step(edit rng))
+  work = List.filled_by(600, _ => (u8(rng.below(3)), random_step(edit rng)))
+  run_whole_life(u32(seed), rehearsal, work)
+}
