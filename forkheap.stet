@@ -102,7 +102,9 @@ pub fn Heap.rehearse<E>(edit self, job: fn(edit Worker) fails E) fails E {
   // The worker is lent the heap's own memory, which is taken back without a copy once it's gone.
   words = Frozen.of(@words.take())
   @worker_count += 1
-  var stand_in = Worker.new(@image(words, @stamp, words.size), @worker_count)
+
+  // Whatever it writes is written in rehearsal, so its own report calls no object quiet.
+  var stand_in = Worker.new(@image(words, @stamp, written_start: 0), @worker_count)
   stand_in.start_rehearsal()
   var failure: E? = none
   job(edit stand_in) catch e { failure = e }

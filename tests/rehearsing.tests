@@ -33,6 +33,9 @@ test "a rehearsal leaves the data and the roots as they were" {
     worker.set_ref(account(worker, 1), 0, leaked)
     worker.set_root("accounts", none)
     worker.collect()
+
+    // The account is words 6 to 8, so its two fields are on different pages.
+    expect worker.report().writes.map(write => write.was_rehearsed) == [true, true]
   })
 
   expect heap.set_root("leaked", leaked) fails :foreign_ref
