@@ -10,6 +10,9 @@ import bitset { BitSet }
 import ./objects { Header, no_object }
 import ./pages { PageShift }
 
+// How many cache misses to keep under way at once.
+const lookahead = 32
+
 // Describes 64 words of the heap, with a bit for each. The written words are among the live ones.
 // It also says where the block's first quiet word and its first written word will go.
 type Block { live: u64 = 0, written: u64 = 0, quiet_to: Size = 0, written_to: Size = 0 }
@@ -26,7 +29,7 @@ internal fn compact(
   shift: PageShift,
 ) -> Size {
   var blocks = List.filled(words.size.ceil_div(64), Block {})
-  for _, root in roots { mark_from(root, words, edit blocks) }
+  mark_reachable(roots, words, edit blocks)
   mark_written(written, words, edit blocks)
   written_start = plan_moves(edit blocks, shift)
   move_objects(edit words, blocks, written_start)
@@ -35,13 +38,27 @@ internal fn compact(
   written_start
 }
 
-fn mark_from(root: Size, words: [Int], edit blocks: [Block]) {
+// Marking mostly waits for memory. So each target is prefetched and put in a short queue, and only
+// looked at when its turn comes, which lets the cache misses overlap.
+fn mark_reachable(roots: Map<Text, Size>, words: [Int], edit blocks: [Block]) {
   var stack = List<Unvisited>()
-  mark(root, words, edit blocks, edit stack)
-  while stack.pop() is some(fields) {
-    if fields.at + 1 < fields.end { stack.push(Unvisited { ..fields, at: fields.at + 1 }) }
-    target = words[fields.at]
-    if target != no_object { mark(target, words, edit blocks, edit stack) }
+  for _, root in roots { mark(root, words, edit blocks, edit stack) }
+
+  var queue = [0; lookahead], added: Size = 0, removed: Size = 0
+  loop {
+    while added - removed < lookahead and stack.pop() is some(fields) {
+      if fields.at + 1 < fields.end { stack.push(Unvisited { ..fields, at: fields.at + 1 }) }
+      target = words[fields.at]
+      if target == no_object { continue }
+      words.prefetch(target)
+      blocks.prefetch(target / 64)
+      queue[added % lookahead] = target
+      added += 1
+    }
+
+    if removed == added { return }
+    mark(queue[removed % lookahead], words, edit blocks, edit stack)
+    removed += 1
   }
 }
 
