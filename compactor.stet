@@ -28,13 +28,16 @@ internal fn compact(
   written: BitSet,
   shift: PageShift,
 ) -> Size {
-  var blocks = List.filled(words.size.ceil_div(64), Block {})
+  loaded_size = words.size
+  var blocks = List.filled(loaded_size.ceil_div(64), Block {})
   mark_reachable(roots, words, edit blocks)
   mark_written(written, words, edit blocks)
   written_start = plan_moves(edit blocks, shift)
   move_objects(edit words, blocks, written_start)
   for _, edit root in roots { root = new_address(blocks, root) }
-  words.shrink_to_fit()
+
+  // Shrinking copies the list, so it's only worth the peak in memory if most of it was garbage.
+  if words.size < loaded_size / 2 { words.shrink_to_fit() }
   written_start
 }
 
