@@ -85,8 +85,16 @@ fn mark_written(written: BitSet, words: [Int], edit blocks: [Block]) {
 
 // Fills in where each block's words will go, and returns where the written ones start.
 fn plan_moves(edit blocks: [Block], shift: PageShift) -> Size {
+  // Every quiet word goes below the start of a page, and every written word at or above it.
+  claim every block in blocks { block.quiet_to + block.quiet().count_ones() <= result }
+  claim every block in blocks {
+    block.written == 0 or (block.written_to >= result and result % (1 << shift) == 0)
+  }
+
   var quiet_to = 0, has_written = false
-  for edit block in blocks {
+  for at, edit block in blocks {
+    invariant has_written or every earlier in blocks[..at] { earlier.written == 0 }
+
     block.quiet_to = quiet_to
     quiet_to += block.quiet().count_ones()
     has_written = has_written or block.written != 0

@@ -55,6 +55,9 @@ Ref is Equal
 
 // Returns the object's address, unless it was made for another owner or before a move.
 internal fn Ref.address_under(self, current: Stamp) -> Size fails Problem {
+  claim succeeds == (@stamp == current)
+  claim if succeeds { result == @address }
+
   if @stamp.owner != current.owner { fail :foreign_ref }
   if @stamp.moves != current.moves { fail :stale_ref }
   @address
@@ -87,6 +90,12 @@ internal fn Header.size(self) -> Size { 1 + @refs + @numbers }
 
 // Returns how many words the field is past the header.
 internal inline fn Header.offset_of(self, field: Field) -> Size fails Problem {
+  // A field is inside its object and isn't the header, and no two fields have the same offset.
+  claim if succeeds { 1 <= result < @size() and @field_at(result) == field }
+  claim every offset in 1..@size() {
+    if @field_at(offset) == field { succeeds }
+  }
+
   match field {
     :ref(index) if 0 <= index < @refs => 1 + index
     :number(index) if 0 <= index < @numbers => 1 + @refs + index

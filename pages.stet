@@ -30,13 +30,24 @@ internal type Pages {
   // In a rehearsal, the addresses of the objects that have been written.
   internal written_objects: BitSet? = none,
 }
+  claim @table.size == @shared.size.ceil_div(1 << @shift)
+  claim @copies.size == @faults.size << @shift
+  // Each copy belongs to one page, which is the page that its write was to.
+  claim every page, number in @table {
+    number == 0 or (number <= @faults.size and @faults[number - 1].address >> @shift == page)
+  }
 
 internal fn Pages.new(take shared: Frozen<List<Int>>, shift: PageShift) -> Pages {
+  claim result.faults.is_empty()
+  claim every at in 0..result.shared.size { result.read(at) == (old shared)[at] }
+
   table = List.filled(shared.size.ceil_div(1 << shift), u32(0))
   Pages { shared, shift, table }
 }
 
 internal fn Pages.count(self) -> Size { @table.size }
+
+internal spec fn Pages.is_copied(self, page: Int) -> Bool { (@table.get(page) else 0) != 0 }
 
 internal inline fn Pages.read(self, address: Size) -> Int {
   require address < @shared.size
@@ -47,6 +58,19 @@ internal inline fn Pages.read(self, address: Size) -> Int {
 // Writes a field of an object, after copying the field's page if it's still shared.
 internal inline fn Pages.write(edit self, object: Size, address: Size, word: Int) {
   require address < @shared.size
+  claim identical(@shared, old @shared) and @shift == old @shift
+  claim @read(address) == word
+  claim every at in 0..@shared.size { at == address or @read(at) == (old self).read(at) }
+  claim @faults
+    == if (old self).is_copied(address >> @shift) {
+      old @faults
+    } else {
+      old @faults + [Fault { object, address }]
+    }
+
+  claim every page: Int {
+    @is_copied(page) == ((old self).is_copied(page) or page == address >> @shift)
+  }
 
   if edit @written_objects is some(written) { written.add(object) }
   if @table[address >> @shift] == 0 { @copy_page(Fault { object, address }) }
@@ -57,6 +81,8 @@ internal inline fn Pages.write(edit self, object: Size, address: Size, word: Int
 // The same, for a reference field. This is the collector's write barrier.
 internal inline fn Pages.write_ref(edit self, object: Size, address: Size, word: Int) {
   require address < @shared.size
+  claim @read(address) == word
+  claim every at in 0..@shared.size { at == address or @read(at) == (old self).read(at) }
 
   @write(object, address, word)
   place = @place_in_copies(address)

@@ -33,6 +33,10 @@ pub unique type Worker {
   written_start: Size,
   kind_names: Frozen<List<Text>>,
 }
+  // Nothing that a worker does changes the memory that the others read.
+  claim every pub method { identical(@pages.shared, old @pages.shared) }
+  // Only a write to a field copies a page.
+  claim every pub method except [set_number, set_ref] { @pages.faults == old @pages.faults }
 
 // Each worker of one heap needs a different number.
 internal fn Worker.new(image: Image, number: Size) -> Worker {
@@ -74,6 +78,9 @@ pub fn Worker.number(self, object: Ref, index: Int) -> Int fails Problem {
 }
 
 pub fn Worker.set_number(edit self, object: Ref, index: Int, value: Int) fails Problem {
+  claim if fails { identical(self, old self) }
+  claim @pages_copied() <= (old self).pages_copied() + 1
+
   at = @address_of_field(object, :number(index))
   shared_size = @shared_size()
   if at < shared_size {
@@ -90,6 +97,9 @@ pub fn Worker.ref(self, object: Ref, index: Int) -> Ref? fails Problem {
 }
 
 pub fn Worker.set_ref(edit self, object: Ref, index: Int, target: Ref?) fails Problem {
+  claim if fails { identical(self, old self) }
+  claim @pages_copied() <= (old self).pages_copied() + 1
+
   at = @address_of_field(object, :ref(index))
   word = if target is some(ref) { @address_of(ref) } else { no_object }
   shared_size = @shared_size()
@@ -110,6 +120,13 @@ pub fn Worker.set_root(edit self, name: Str, target: Ref?) fails Problem {
 // Frees the private objects that neither a root nor a shared object leads to. It's the only call
 // that moves them, so it makes every Ref to a private object stale. Refs to shared objects last.
 pub fn Worker.collect(edit self) -> ignorable Collection {
+  // It copies no page.
+  claim @pages_copied() == (old self).pages_copied()
+  claim every page: Int { @pages.is_copied(page) == (old @pages).is_copied(page) }
+
+  // It retires the stamp of the private references, and not that of the shared ones.
+  claim @private_stamp.moves > old @private_stamp.moves and @shared_stamp == old @shared_stamp
+
   bytes_before = @private_bytes()
   var collector = Collector.new(@shared_size(), @private_words.take())
   for _, edit address in @roots { address = collector.keep(address) }
