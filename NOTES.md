@@ -16,3 +16,16 @@
 6. The report is exact: a page is copied only by a write to it, and that write is the one named.
 7. A reference that's out of date, or belongs to another worker, is refused, and never reads or
    writes some other object.
+
+## Other rules
+- Storing the value that a field already has is a write, as it is for real pages.
+- A write copies only the page that its field is on, even if the object spans several.
+- A rehearsal that fails still counts the writes that it made. Its job panics if it swaps its worker for
+  another.
+- Writes made while loading don't make an object written. With no rehearsal, every object is quiet.
+- Quiet objects come first and written ones last, each in the order of loading.
+- A worker never frees a shared object. So a private object that one holds survives even if the worker
+  has no root that leads there.
+- A worker's roots are its own, and changing one copies no page.
+- In a team's report, a page is shared if none of those workers has copied it, and it counts as copied
+  once for each that has.
