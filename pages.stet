@@ -1,7 +1,6 @@
 // One worker's view of the shared memory: a simulated page table, with copy-on-write.
 
 import bitset { BitSet }
-import hint
 import ./objects { word_bytes }
 
 // In bytes, from a cache line up to the largest page that common hardware has.
@@ -96,7 +95,6 @@ internal fn Pages.update_private_refs(edit self, updated: fn(Int) -> Int) {
 }
 
 fn Pages.copy_page(edit self, fault: Fault) {
-  hint.no_inline()
   page = fault.address >> @shift
   start = page << @shift
   end = min(start + (1 << @shift), @shared.size)
