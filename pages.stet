@@ -82,6 +82,16 @@ internal inline fn Pages.write_ref(edit self, object: Size, address: Size, word:
   require address < @shared.size
   claim @read(address) == word
   claim every at in 0..@shared.size { at == address or @read(at) == (old self).read(at) }
+  claim @faults
+    == if (old self).is_copied(address >> @shift) {
+      old @faults
+    } else {
+      old @faults + [Fault { object, address }]
+    }
+
+  claim every page: Int {
+    @is_copied(page) == ((old self).is_copied(page) or page == address >> @shift)
+  }
 
   @write(object, address, word)
   place = @place_in_copies(address)
