@@ -5,7 +5,8 @@ writes to them. forkheap watches a rehearsal to learn which objects get written,
 so that those sit together and the quiet ones fill their own pages. Each worker then collects its
 private objects, scanning only the shared pages that it has changed.
 
-Add it to a program with `stet add DIR scope/forkheap`, where DIR is this folder.
+Add it to a program with `stet add DIR scope/forkheap`, where DIR is this folder. Then add the line
+`may use Random`, indented, below its entry in your package.stet.
 
 ```stet
 import scope/forkheap { Heap, Worker }
