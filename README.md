@@ -72,11 +72,11 @@ only port is `Random`, which `Heap.new` uses to tell one heap's Refs from anothe
 
 | Stage | Time |
 |-|-|
-| Load 21 million objects | 5 to 9 s |
+| Load 21 million objects | 5 to 10 s |
 | Rehearse | 2 to 4 s |
-| Arrange | 3 to 4 s, or 15 s for a random graph of 67 million objects |
-| Clone 30 workers | 6 ms |
-| Collect a worker that has 392,000 live private objects | 6 ms |
+| Arrange | 3 to 4 s, or 15 to 17 s for a random graph of 67 million objects |
+| Clone 30 workers | under 10 ms |
+| Collect a worker that has 392,000 live private objects | under 10 ms |
 
 Each worker copies 3,065 pages, against 392,235 without arranging. Arranging works in place. Memory
 peaks at 5.6 GiB, in the rehearsal, which copies pages as an unarranged worker would.
