@@ -22,3 +22,33 @@ pub fn follow(worker: Worker, object: Ref, index: Int) -> Ref {
 }
 
 pub fn account(worker: Worker, n: Int) -> Ref { follow(worker, root(worker, "accounts"), n) }
+
+// Each way to hand a Ref to a heap or a worker. `:store` passes it as the target of `set_ref`.
+pub type Call = ref_count | number_count | number | set_number | ref | set_ref | store | set_root
+
+// Only `:store` uses the holder, which needs a reference field.
+pub fn call_worker(edit worker: Worker, call: Call, object: Ref, holder: Ref) {
+  match call {
+    :ref_count => _ = worker.ref_count(object)
+    :number_count => _ = worker.number_count(object)
+    :number => _ = worker.number(object, 0)
+    :set_number => worker.set_number(object, 0, 1)
+    :ref => _ = worker.ref(object, 0)
+    :set_ref => worker.set_ref(object, 0, none)
+    :store => worker.set_ref(holder, 0, object)
+    :set_root => worker.set_root("root 0", object)
+  }
+}
+
+pub fn call_heap(edit heap: Heap, call: Call, object: Ref, holder: Ref) {
+  match call {
+    :ref_count => _ = heap.ref_count(object)
+    :number_count => _ = heap.number_count(object)
+    :number => _ = heap.number(object, 0)
+    :set_number => heap.set_number(object, 0, 1)
+    :ref => _ = heap.ref(object, 0)
+    :set_ref => heap.set_ref(object, 0, none)
+    :store => heap.set_ref(holder, 0, object)
+    :set_root => heap.set_root("root 0", object)
+  }
+}
