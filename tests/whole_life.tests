@@ -2,6 +2,7 @@
 
 import forkheap { Field, Heap, PageSize, Ref, Snapshot, Worker }
 import random
+import ./loader { Loader, kind_of }
 import ./model { Model }
 
 // A u8 that stands for an object or a field picks among those that there are.
@@ -12,6 +13,9 @@ type Step =
   | set_root(u8, u8?)
   | collect
 
+data Rehearsal { steps: List<Step>, does_fail: Bool, then_loads: Bool }
+type Rehearsals = List<Rehearsal> where it.size <= 5
+data JobFailed {}
 data Write { id: Int, field: Field }
 
 // A worker beside its model, with the Ref of each object that it can still use.
@@ -96,55 +100,28 @@ fn Pair.compare(edit self) {
   expect Set.of(@refs.values()).size == @refs.size
 }
 
-// Loads a random graph, with some garbage and some objects that span several pages.
-fn load(edit rng: random.Rng, edit heap: Heap) -> Model {
-  var model = Model {}, refs = List<Ref>()
-  for id in 0..1 + rng.below(40) {
-    most = if rng.below(10) == 0 { 70 } else { 4 }
-    (ref_count, number_count) = (rng.below(most), rng.below(most))
-    _ = model.allocate(ref_count, number_count)
-    refs.push(heap.allocate(heap.kind("kind {id}"), ref_count, number_count))
-  }
-
-  for id, edit object in model.objects {
-    for n, edit number in object.numbers {
-      number = rng.below(400) - 2  // These are easy to mistake for addresses.
-      heap.set_number(refs[id], n, number)
-    }
-
-    for n, edit target in object.refs {
-      if rng.below(5) > 0 { target = rng.below(refs.size) }
-      heap.set_ref(refs[id], n, target.map(other => refs[other]))
-    }
-  }
-
-  for n in 0..3 {
-    id = rng.below(refs.size)
-    model.set_root("root {n}", id)
-    heap.set_root("root {n}", refs[id])
-  }
-
-  model
-}
-
 fn new_pair(take worker: Worker, model: Model) -> Pair {
   var pair = Pair { worker, model, shared: model.reachable([]) }
   pair.compare()
   pair
 }
 
-// Returns the ids of the objects that the steps wrote. A Pair owns its worker, so the rehearsal's
-// is swapped with a spare one while it runs.
-fn rehearse(edit heap: Heap, model: Model, steps: [Step]) -> Set<Int> {
-  var written = Set<Int>(), spares = Heap.new().arrange()
+// Returns the ids of the objects that it wrote. A Pair owns its worker, so the rehearsal's is
+// swapped with a spare one while it runs.
+fn rehearse(edit heap: Heap, model: Model, rehearsal: Rehearsal) -> Set<Int> {
+  var written = Set<Int>(), spares = Heap.new().arrange(), has_failed = false
   heap.rehearse((edit worker) => {
     var pair = new_pair(replace(edit worker, spares.fork()), model)
-    for step in steps { pair.take_step(step) }
+    for step in rehearsal.steps { pair.take_step(step) }
     pair.compare()
     written = Set.of(pair.shared_writes.map(write => write.id))
     swap(edit worker, edit pair.worker)
-  })
+    if rehearsal.does_fail { fail JobFailed {} }
+  }) catch JobFailed(_) {
+    has_failed = true
+  }
 
+  expect has_failed == rehearsal.does_fail
   written
 }
 
@@ -176,17 +153,22 @@ fn expect_exact_report(pair: Pair, written: Set<Int>, starts: Map<Int, Int>, pag
   for found in report.writes {
     write = first_writes[found.page]
     expect found.object == pair.refs[write.id] and found.field == write.field
-    expect found.kind == "kind {write.id}" and found.was_rehearsed == written.has(write.id)
+    expect found.kind == kind_of(write.id) and found.was_rehearsed == written.has(write.id)
   }
 }
 
-fn run_whole_life(seed: u32, rehearsal: [Step], work: [(u8, Step)]) {
+fn run_whole_life(seed: u32, rehearsals: [Rehearsal], work: [(u8, Step)]) {
   var rng = random.new(seed)
   page_size: PageSize = 64 << rng.below(4)
-  var heap = Heap.new(page_size)
-  model = load(edit rng, edit heap)
-  written = rehearse(edit heap, model, rehearsal)
+  var loader = Loader { heap: Heap.new(page_size), rng }, written = Set<Int>()
+  loader.load_more()
+  for rehearsal in rehearsals {
+    written.add_all(rehearse(edit loader.heap, loader.model, rehearsal))
+    loader.compare()
+    if rehearsal.then_loads { loader.load_more() }
+  }
 
+  Loader { heap, model, .. } = take loader
   var snapshot = heap.arrange()
   var pairs = List.filled_by(3, _ => new_pair(snapshot.fork(), model))
   expect_separate_pages(snapshot, pairs[0], written)
@@ -200,8 +182,8 @@ fn run_whole_life(seed: u32, rehearsal: [Step], work: [(u8, Step)]) {
   }
 }
 
-test "a heap agrees with the model" (seed: u32, rehearsal: List<Step>, work: List<(u8, Step)>) {
-  run_whole_life(seed, rehearsal, work)
+test "a heap agrees with the model" (seed: u32, rehearsals: Rehearsals, work: List<(u8, Step)>) {
+  run_whole_life(seed, rehearsals, work)
 }
 
 fn random_step(edit rng: random.Rng) -> Step {
@@ -220,7 +202,12 @@ fn random_step(edit rng: random.Rng) -> Step {
 test "a heap agrees with the model over long runs" {
   seed = each(0..40)
   var rng = random.new(1000 + seed)
-  rehearsal = List.filled_by(seed, _ => random_step(edit rng))
+  rehearsals = List.filled_by(1 + seed % 3, _ => Rehearsal {
+    steps: List.filled_by(seed, _ => random_step(edit rng)),
+    does_fail: rng.below(4) == 0,
+    then_loads: rng.below(2) == 0,
+  })
+
   work = List.filled_by(600, _ => (u8(rng.below(3)), random_step(edit rng)))
-  run_whole_life(u32(seed), rehearsal, work)
+  run_whole_life(u32(seed), rehearsals, work)
 }
