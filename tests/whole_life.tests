@@ -1,7 +1,8 @@
 // Loads, rehearses, arranges and works on a heap and on the plain model, and compares the two.
 
-import forkheap { Field, Heap, PageSize, Ref, Snapshot, Worker }
+import forkheap { Field, Heap, PageSize, Problem, Ref, Snapshot, Worker, max_fields }
 import random
+import ./fixtures { Call, call_worker }
 import ./loader { Loader, kind_of }
 import ./model { Model }
 
@@ -12,6 +13,9 @@ type Step =
   | set_ref(u8, u8, u8?)
   | set_root(u8, u8?)
   | collect
+  | pass_bad_ref(Call, u8, u8)
+  | miss_fields(u8, Bool)
+  | allocate_too_much
 
 data Rehearsal { steps: List<Step>, does_fail: Bool, then_loads: Bool }
 type Rehearsals = List<Rehearsal> where it.size <= 5
@@ -25,6 +29,8 @@ type Pair {
   shared: List<Int>,
   refs: Map<Int, Ref> = Map(),
   shared_writes: List<Write> = [],
+  // Refs that the worker has to refuse, and why.
+  bad_refs: List<(Ref, Problem)>,
 }
 
 fn Pair.pick(self, choice: u8) -> Int? {
@@ -62,7 +68,43 @@ fn Pair.take_step(edit self, step: Step) {
       @worker.set_root("root {name % 4}", @ref_of(target))
     }
     :collect => @collect()
+    :pass_bad_ref(call, choice, holder) => @pass_bad_ref(call, choice, holder)
+    :miss_fields(object, is_below) => @miss_fields(object, is_below)
+    :allocate_too_much => {
+      bytes = @worker.private_bytes()
+      expect @worker.allocate(1, max_fields + 1) fails :bad_field_count(_)
+      expect @worker.private_bytes() == bytes
+    }
   }
+}
+
+// The model isn't told of a refused call, so any trace that one leaves shows up as a difference.
+fn Pair.pass_bad_ref(edit self, call: Call, choice: u8, holder: u8) {
+  id = @pick(holder) else return
+  if @bad_refs.is_empty() { return }
+  (ref, problem) = @bad_refs[Int(choice) * @bad_refs.size / 256]
+  var refusal: Problem? = none
+  call_worker(edit @worker, call, ref, @refs[id]) catch e { refusal = e }
+  lacks_field = call is :store and @model.objects[id].refs.is_empty()
+  expect refusal == if lacks_field { :no_such_field(:ref(0)) } else { problem }
+  @compare()
+}
+
+// Tries the fields just below, or just above, those that an object has.
+fn Pair.miss_fields(edit self, object: u8, is_below: Bool) {
+  id = @pick(object) else return
+  ref_index = if is_below { -1 } else { @model.objects[id].refs.size }
+  number_index = if is_below { -1 } else { @model.objects[id].numbers.size }
+  expect @worker.ref(@refs[id], ref_index) fails :no_such_field(:ref(_))
+  expect @worker.set_ref(@refs[id], ref_index, @refs[id]) fails :no_such_field(:ref(_))
+  expect @worker.number(@refs[id], number_index) fails :no_such_field(:number(_))
+  expect @worker.set_number(@refs[id], number_index, 1) fails :no_such_field(:number(_))
+  @compare()
+}
+
+// Returns the Refs of the private objects, each with the problem that it's about to become.
+fn Pair.private_refs(self, problem: Problem) -> List<(Ref, Problem)> {
+  @refs.filter_map((id, ref) => if @shared.has(id) { none } else { (ref, problem) })
 }
 
 fn Pair.collect(edit self) {
@@ -72,6 +114,7 @@ fn Pair.collect(edit self) {
 
   survivors = @model.reachable(@shared).filter(id => not @shared.has(id))
   expect collection.bytes_kept == survivors.sum(id => @model.bytes_of(id))
+  @bad_refs.append(@private_refs(:stale_ref))
   @refs.retain((id, _) => @shared.has(id))
   @compare()
 }
@@ -100,21 +143,27 @@ fn Pair.compare(edit self) {
   expect Set.of(@refs.values()).size == @refs.size
 }
 
-fn new_pair(take worker: Worker, model: Model) -> Pair {
-  var pair = Pair { worker, model, shared: model.reachable([]) }
+fn new_pair(take worker: Worker, model: Model, bad_refs: [(Ref, Problem)]) -> Pair {
+  var pair = Pair { worker, model, shared: model.reachable([]), bad_refs }
   pair.compare()
   pair
 }
 
 // Returns the ids of the objects that it wrote. A Pair owns its worker, so the rehearsal's is
 // swapped with a spare one while it runs.
-fn rehearse(edit heap: Heap, model: Model, rehearsal: Rehearsal) -> Set<Int> {
+fn rehearse(
+  edit heap: Heap,
+  model: Model,
+  rehearsal: Rehearsal,
+  edit bad_refs: List<(Ref, Problem)>,
+) -> Set<Int> {
   var written = Set<Int>(), spares = Heap.new().arrange(), has_failed = false
   heap.rehearse((edit worker) => {
-    var pair = new_pair(replace(edit worker, spares.fork()), model)
+    var pair = new_pair(replace(edit worker, spares.fork()), model, bad_refs)
     for step in rehearsal.steps { pair.take_step(step) }
     pair.compare()
     written = Set.of(pair.shared_writes.map(write => write.id))
+    bad_refs.append(pair.private_refs(:foreign_ref))
     swap(edit worker, edit pair.worker)
     if rehearsal.does_fail { fail JobFailed {} }
   }) catch JobFailed(_) {
@@ -161,20 +210,29 @@ fn run_whole_life(seed: u32, rehearsals: [Rehearsal], work: [(u8, Step)]) {
   var rng = random.new(seed)
   page_size: PageSize = 64 << rng.below(4)
   var loader = Loader { heap: Heap.new(page_size), rng }, written = Set<Int>()
+  var bad_refs = List<(Ref, Problem)>()
   loader.load_more()
   for rehearsal in rehearsals {
-    written.add_all(rehearse(edit loader.heap, loader.model, rehearsal))
+    written.add_all(rehearse(edit loader.heap, loader.model, rehearsal, edit bad_refs))
     loader.compare()
     if rehearsal.then_loads { loader.load_more() }
   }
 
+  bad_refs.append(loader.refs.map(ref => (ref, Problem.stale_ref)))
   Loader { heap, model, .. } = take loader
   var snapshot = heap.arrange()
-  var pairs = List.filled_by(3, _ => new_pair(snapshot.fork(), model))
+  var pairs = List.filled_by(3, _ => new_pair(snapshot.fork(), model, bad_refs))
   expect_separate_pages(snapshot, pairs[0], written)
 
-  for (who, step) in work { pairs[who % 3].take_step(step) }
-  pairs.push(new_pair(snapshot.fork(), model))
+  for (who, step) in work {
+    pairs[who % 3].take_step(step)
+    if step is :allocate(_, _)
+        and pairs[who % 3].private_refs(:foreign_ref).last() is some(theirs) {
+      pairs[(who % 3 + 1) % 3].bad_refs.push(theirs)
+    }
+  }
+
+  pairs.push(new_pair(snapshot.fork(), model, bad_refs))
   for edit pair in pairs {
     pair.compare()
     pair.collect()
@@ -189,11 +247,13 @@ test "a heap agrees with the model" (seed: u32, rehearsals: Rehearsals, work: Li
 fn random_step(edit rng: random.Rng) -> Step {
   (a, b, c) = (u8(rng.below(256)), u8(rng.below(256)), u8(rng.below(256)))
   target = if rng.below(8) == 0 { none } else { some(c) }
-  match rng.below(20) {
+  match rng.below(24) {
     0..=5 => :allocate(a, b)
     6..=8 => :set_number(a, b, rng.below(400) - 2)
     9..=17 => :set_ref(a, b, target)
     18 => :set_root(a, target)
+    19..=21 => :pass_bad_ref(Call.all[rng.below(Call.all.size)], a, b)
+    22 => if b < 200 { :miss_fields(a, c < 128) } else { :allocate_too_much }
     else => :collect
   }
 }
@@ -208,6 +268,6 @@ test "a heap agrees with the model over long runs" {
     then_loads: rng.below(2) == 0,
   })
 
-  work = List.filled_by(600, _ => (u8(rng.below(3)), random_step(edit rng)))
+  work = List.filled_by(720, _ => (u8(rng.below(3)), random_step(edit rng)))
   run_whole_life(u32(seed), rehearsals, work)
 }
