@@ -1,6 +1,8 @@
 // Loads, rehearses, arranges and works on a heap and on the plain model, and compares the two.
 
-import forkheap { Field, Heap, PageSize, Problem, Ref, Snapshot, Worker, max_fields }
+import forkheap {
+  CopyingWrite, Field, Heap, PageSize, Problem, Ref, Report, Snapshot, Worker, max_fields,
+}
 import random
 import ./fixtures { Call, call_worker }
 import ./loader { Loader, kind_of }
@@ -184,25 +186,59 @@ fn expect_separate_pages(snapshot: Snapshot, pair: Pair, written: Set<Int>) {
   }
 }
 
-fn expect_exact_report(pair: Pair, written: Set<Int>, starts: Map<Int, Int>, page_size: Size) {
-  var first_writes = Map<Int, Write>()
-  for write in pair.shared_writes {
+// Where the model puts the objects, in bytes.
+data Plan { page_size: Size, written: Set<Int>, starts: Map<Int, Int>, bytes: Int }
+
+fn Plan.of(model: Model, written: Set<Int>, page_size: Size) -> Plan {
+  starts = model.layout(written, page_size)
+  bytes = starts.map((id, start) => start + model.bytes_of(id)).max() else 0
+  Plan { page_size, written, starts, bytes }
+}
+
+fn expect_planned_pages(snapshot: Snapshot, pair: Pair, plan: Plan) {
+  expect snapshot.bytes() == plan.bytes
+  for id, start in plan.starts {
+    span = snapshot.pages_of(pair.refs[id])
+    expect span.first == start / plan.page_size
+    expect span.last == (start + pair.model.bytes_of(id) - 1) / plan.page_size
+  }
+}
+
+// Returns the first write to each page, oldest first.
+fn Pair.copying_writes(self, position: Size, plan: Plan) -> List<CopyingWrite> {
+  var writes = List<CopyingWrite>()
+  for write in @shared_writes {
     words_before = match write.field {
       :ref(index) => 1 + index
-      :number(index) => 1 + pair.model.objects[write.id].refs.size + index
+      :number(index) => 1 + @model.objects[write.id].refs.size + index
     }
 
-    _ = first_writes.get_or_insert((starts[write.id] + 8 * words_before) / page_size, write)
+    page = (plan.starts[write.id] + 8 * words_before) / plan.page_size
+    if writes.any(earlier => earlier.page == page) { continue }
+    writes.push(CopyingWrite {
+      worker: position,
+      page,
+      object: @refs[write.id],
+      kind: kind_of(write.id),
+      field: write.field,
+      was_rehearsed: plan.written.has(write.id),
+    })
   }
 
-  report = pair.worker.report()
-  expect report.pages_copied == first_writes.size
-  expect report.pages_shared == report.pages - first_writes.size
-  expect report.writes.map(write => write.page) == first_writes.keys()
-  for found in report.writes {
-    write = first_writes[found.page]
-    expect found.object == pair.refs[write.id] and found.field == write.field
-    expect found.kind == kind_of(write.id) and found.was_rehearsed == written.has(write.id)
+  writes
+}
+
+fn expected_report(team: [Pair], plan: Plan) -> Report {
+  var writes = List<CopyingWrite>()
+  for position, pair in team { writes.append(pair.copying_writes(position, plan)) }
+  pages = List.filled_by(plan.bytes.ceil_div(plan.page_size), page => page)
+  Report {
+    workers: team.size,
+    page_size: plan.page_size,
+    pages: pages.size,
+    pages_shared: pages.count(page => writes.all(write => write.page != page)),
+    pages_copied: writes.size,
+    writes,
   }
 }
 
@@ -223,6 +259,8 @@ fn run_whole_life(seed: u32, rehearsals: [Rehearsal], work: [(u8, Step)]) {
   var snapshot = heap.arrange()
   var pairs = List.filled_by(3, _ => new_pair(snapshot.fork(), model, bad_refs))
   expect_separate_pages(snapshot, pairs[0], written)
+  plan = Plan.of(model, written, page_size)
+  expect_planned_pages(snapshot, pairs[0], plan)
 
   for (who, step) in work {
     pairs[who % 3].take_step(step)
@@ -236,8 +274,18 @@ fn run_whole_life(seed: u32, rehearsals: [Rehearsal], work: [(u8, Step)]) {
   for edit pair in pairs {
     pair.compare()
     pair.collect()
-    expect_exact_report(pair, written, model.layout(written, page_size), page_size)
   }
+
+  for n, pair in pairs {
+    expect pair.worker.report() == expected_report(pairs[n..=n], plan)
+  }
+
+  // The team is listed backward, since a report goes by position and not by the order of cloning.
+  pairs.reverse()
+  expected = expected_report(pairs, plan)
+  var team = List<Worker>()
+  for pair in take pairs { team.push(take pair.worker) }
+  expect snapshot.report(team) == expected
 }
 
 test "a heap agrees with the model" (seed: u32, rehearsals: Rehearsals, work: List<(u8, Step)>) {
