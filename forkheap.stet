@@ -37,6 +37,12 @@ pub unique type Heap {
   written: BitSet = BitSet.new(),
   worker_count: Size = 0,
 }
+  claim every pub method { @stamp == old @stamp and @worker_count >= old @worker_count }
+
+spec fn Heap.accepts(self, object: Ref?) -> Bool {
+  ref = object else return true
+  ref.stamp == @stamp
+}
 
 pub fn Heap.new(page_size: PageSize = 4096) -> Heap uses Random {
   // The random owner is only there to tell this heap's references from another heap's.
@@ -58,26 +64,45 @@ pub fn Heap.allocate(edit self, kind: Kind, refs: Int = 0, numbers: Int = 0) -> 
   @ref_to(append_object(edit @words, header))
 }
 
-pub fn Heap.ref_count(self, object: Ref) -> Size fails Problem { @header_of(object).refs }
+pub fn Heap.ref_count(self, object: Ref) -> Size fails Problem {
+  claim succeeds == @accepts(object)
 
-pub fn Heap.number_count(self, object: Ref) -> Size fails Problem { @header_of(object).numbers }
+  @header_of(object).refs
+}
+
+pub fn Heap.number_count(self, object: Ref) -> Size fails Problem {
+  claim succeeds == @accepts(object)
+
+  @header_of(object).numbers
+}
 
 pub fn Heap.number(self, object: Ref, index: Int) -> Int fails Problem {
+  claim succeeds == (@accepts(object) and 0 <= index < @number_count(object))
+
   @words[@address_of_field(object, :number(index))]
 }
 
 pub fn Heap.set_number(edit self, object: Ref, index: Int, value: Int) fails Problem {
+  claim succeeds == (@accepts(object) and 0 <= index < (old self).number_count(object))
+  claim if fails { identical(self, old self) }
+
   at = @address_of_field(object, :number(index))
   @words[at] = value
 }
 
 // Returns none if the field is empty.
 pub fn Heap.ref(self, object: Ref, index: Int) -> Ref? fails Problem {
+  claim succeeds == (@accepts(object) and 0 <= index < @ref_count(object))
+
   word = @words[@address_of_field(object, :ref(index))]
   if word == no_object { none } else { @ref_to(word) }
 }
 
 pub fn Heap.set_ref(edit self, object: Ref, index: Int, target: Ref?) fails Problem {
+  claim succeeds
+    == (@accepts(object) and 0 <= index < (old self).ref_count(object) and @accepts(target))
+  claim if fails { identical(self, old self) }
+
   at = @address_of_field(object, :ref(index))
   @words[at] = if target is some(ref) { ref.address_under(@stamp) } else { no_object }
 }
@@ -86,6 +111,9 @@ pub fn Heap.root(self, name: Str) -> Ref? { @ref_to(try @roots.get(name)) }
 
 // Names an object, so that it's kept and workers can find it. Passing none removes the root.
 pub fn Heap.set_root(edit self, name: Str, target: Ref?) fails Problem {
+  claim succeeds == @accepts(target)
+  claim if fails { identical(self, old self) }
+
   if target is some(ref) {
     @roots[name] = ref.address_under(@stamp)
   } else {
@@ -99,6 +127,12 @@ pub fn Heap.bytes(self) -> Int { @words.size * word_bytes }
 // Runs a job in a throwaway worker, to learn which objects it writes. The heap's contents stay as
 // they were. What several rehearsals learn adds up, and includes the writes of a job that fails.
 pub fn Heap.rehearse<E>(edit self, job: fn(edit Worker) fails E) fails E {
+  // Its worker has a new number, so it refuses the private Refs of every other.
+  claim @worker_count == old @worker_count + 1
+  claim before Worker.start_rehearsal(member) {
+    member.private_stamp.owner == old @stamp.owner + old @worker_count + 1
+  } except [job]
+
   // The worker is lent the heap's own memory, which is taken back without a copy once it's gone.
   words = Frozen.of(@words.take())
   @worker_count += 1
@@ -117,6 +151,10 @@ pub fn Heap.rehearse<E>(edit self, job: fn(edit Worker) fails E) fails E {
 // leads to, and puts the objects that were written in rehearsal on pages of their own. Every Ref
 // from before is then stale, so workers start from the roots.
 pub fn Heap.arrange(take self) -> Snapshot {
+  // Its workers refuse every Ref from loading or from a rehearsal.
+  claim result.image.stamp.owner == old @stamp.owner and result.image.stamp.moves > old @stamp.moves
+  claim result.worker_count == old @worker_count
+
   written_start = compactor.compact(edit @words, edit @roots, @written, page_shift(@page_size))
   words = Frozen.of(@words.take())
   stamp = Stamp { ..@stamp, moves: @stamp.moves + 1 }
@@ -150,6 +188,11 @@ pub unique type Snapshot { image: Image, worker_count: Size }
 
 // Clones a worker, which starts out sharing every page.
 pub fn Snapshot.fork(edit self) -> Worker {
+  // It has a new number, so it refuses the private Refs of every other worker and rehearsal.
+  claim @worker_count == old @worker_count + 1 and identical(@image, old @image)
+  claim result.private_stamp.owner == @image.stamp.owner + @worker_count
+  claim result.shared_stamp == @image.stamp
+
   @worker_count += 1
   Worker.new(@image, @worker_count)
 }
@@ -174,6 +217,8 @@ pub data PageSpan { first: Size, last: Size }
 
 // Says where a shared object lies, given a Ref from any of this snapshot's workers.
 pub fn Snapshot.pages_of(self, object: Ref) -> PageSpan fails Problem {
+  claim succeeds == (object.stamp == @image.stamp)
+
   start = object.address_under(@image.stamp)
   end = start + Header.of_word(@image.words[start]).size()
   PageSpan { first: start >> @image.shift, last: (end - 1) >> @image.shift }

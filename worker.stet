@@ -26,21 +26,34 @@ pub data Collection { pages_scanned: Size, bytes_kept: Int, bytes_freed: Int }
 // It's unique because a copy would accept the original's references after the two had diverged.
 pub unique type Worker {
   pages: Pages,
-  shared_stamp: Stamp,
+  internal readonly shared_stamp: Stamp,
   private_words: List<Int> = [],
-  private_stamp: Stamp,
+  internal readonly private_stamp: Stamp,
   roots: Map<Text, Size>,
   written_start: Size,
   kind_names: Frozen<List<Text>>,
 }
+  claim @private_stamp.owner != @shared_stamp.owner
   // Nothing that a worker does changes the memory that the others read.
   claim every pub method { identical(@pages.shared, old @pages.shared) }
   // Only a write to a field copies a page.
   claim every pub method except [set_number, set_ref] { @pages.faults == old @pages.faults }
+  // Only a collection changes which Refs it accepts.
+  claim every pub method except [collect] {
+    @shared_stamp == old @shared_stamp and @private_stamp == old @private_stamp
+  }
+
+// True of a Ref to a shared object, or to a private one that hasn't been through a collection.
+internal spec fn Worker.accepts(self, object: Ref?) -> Bool {
+  ref = object else return true
+  ref.stamp == @shared_stamp or ref.stamp == @private_stamp
+}
 
 // Each worker of one heap needs a different number.
 internal fn Worker.new(image: Image, number: Size) -> Worker {
   require number > 0
+  claim result.shared_stamp == image.stamp
+  claim result.private_stamp.owner == image.stamp.owner + number
 
   Worker {
     pages: Pages.new(image.words, image.shift),
@@ -63,21 +76,34 @@ internal fn Worker.end_rehearsal(take self, heap: Stamp) -> BitSet {
 
 // Adds a private object with this many references, all empty, and this many numbers, all 0.
 pub fn Worker.allocate(edit self, refs: Int = 0, numbers: Int = 0) -> Ref fails Problem {
+  claim if succeeds { result.stamp == @private_stamp } else { identical(self, old self) }
+
   // Kinds are only for reports, which never name a private object.
   header = Header.checked(0, refs, numbers)
   start = append_object(edit @private_words, header)
   Ref { address: @shared_size() + start, stamp: @private_stamp }
 }
 
-pub fn Worker.ref_count(self, object: Ref) -> Size fails Problem { @header_of(object).refs }
+pub fn Worker.ref_count(self, object: Ref) -> Size fails Problem {
+  claim succeeds == @accepts(object)
 
-pub fn Worker.number_count(self, object: Ref) -> Size fails Problem { @header_of(object).numbers }
+  @header_of(object).refs
+}
+
+pub fn Worker.number_count(self, object: Ref) -> Size fails Problem {
+  claim succeeds == @accepts(object)
+
+  @header_of(object).numbers
+}
 
 pub fn Worker.number(self, object: Ref, index: Int) -> Int fails Problem {
+  claim succeeds == (@accepts(object) and 0 <= index < @number_count(object))
+
   @read(@address_of_field(object, :number(index)))
 }
 
 pub fn Worker.set_number(edit self, object: Ref, index: Int, value: Int) fails Problem {
+  claim succeeds == (@accepts(object) and 0 <= index < (old self).number_count(object))
   claim if fails { identical(self, old self) }
   claim @pages_copied() <= (old self).pages_copied() + 1
 
@@ -92,11 +118,15 @@ pub fn Worker.set_number(edit self, object: Ref, index: Int, value: Int) fails P
 
 // Returns none if the field is empty.
 pub fn Worker.ref(self, object: Ref, index: Int) -> Ref? fails Problem {
+  claim succeeds == (@accepts(object) and 0 <= index < @ref_count(object))
+
   word = @read(@address_of_field(object, :ref(index)))
   if word == no_object { none } else { @ref_to(word) }
 }
 
 pub fn Worker.set_ref(edit self, object: Ref, index: Int, target: Ref?) fails Problem {
+  claim succeeds
+    == (@accepts(object) and 0 <= index < (old self).ref_count(object) and @accepts(target))
   claim if fails { identical(self, old self) }
   claim @pages_copied() <= (old self).pages_copied() + 1
 
@@ -114,6 +144,9 @@ pub fn Worker.root(self, name: Str) -> Ref? { @ref_to(try @roots.get(name)) }
 
 // Changes a root for this worker alone, without copying a page. Passing none removes the root.
 pub fn Worker.set_root(edit self, name: Str, target: Ref?) fails Problem {
+  claim succeeds == @accepts(target)
+  claim if fails { identical(self, old self) }
+
   if target is some(ref) { @roots[name] = @address_of(ref) } else { _ = @roots.swap_remove(name) }
 }
 
@@ -126,6 +159,7 @@ pub fn Worker.collect(edit self) -> ignorable Collection {
 
   // It retires the stamp of the private references, and not that of the shared ones.
   claim @private_stamp.moves > old @private_stamp.moves and @shared_stamp == old @shared_stamp
+  claim @private_stamp.owner == old @private_stamp.owner
 
   bytes_before = @private_bytes()
   var collector = Collector.new(@shared_size(), @private_words.take())
@@ -172,6 +206,9 @@ internal fn Worker.copying_writes(self, position: Size) -> List<CopyingWrite> {
 fn Worker.shared_size(self) -> Size { @pages.shared.size }
 
 inline fn Worker.ref_to(self, address: Size) -> Ref {
+  // A private object's Ref never gets the stamp that other workers accept.
+  claim (result.stamp == @shared_stamp) == (address < @pages.shared.size)
+
   Ref { address, stamp: if address < @shared_size() { @shared_stamp } else { @private_stamp } }
 }
 
