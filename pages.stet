@@ -48,6 +48,34 @@ internal fn Pages.count(self) -> Size { @table.size }
 
 internal spec fn Pages.is_copied(self, page: Int) -> Bool { (@table.get(page) else 0) != 0 }
 
+// The shared memory as this worker sees it.
+internal spec fn Pages.words(self) -> [Int] {
+  opaque
+
+  claim result.size == @shared.size
+  claim every at in 0..@shared.size { result[at] == @read(at) }
+
+  range_list(0, @shared.size).map(at => @read(at))
+}
+
+// True if all that's been copied since `earlier` is what this write calls for: its own page, unless
+// that had been copied already.
+internal spec fn Pages.has_copied_for(self, earlier: Pages, object: Int, address: Int) -> Bool {
+  page = address >> earlier.shift
+  is_logged = if earlier.is_copied(page) {
+    @faults == earlier.faults
+  } else {
+    @faults.last() is some(fault)
+      and fault.object == object
+      and fault.address == address
+      and @faults == earlier.faults + [fault]
+  }
+
+  is_logged and every other: Int {
+    @is_copied(other) == (earlier.is_copied(other) or other == page)
+  }
+}
+
 internal inline fn Pages.read(self, address: Size) -> Int {
   require address < @shared.size
 
@@ -60,16 +88,7 @@ internal inline fn Pages.write(edit self, object: Size, address: Size, word: Int
   claim identical(@shared, old @shared) and @shift == old @shift
   claim @read(address) == word
   claim every at in 0..@shared.size { at == address or @read(at) == (old self).read(at) }
-  claim @faults
-    == if (old self).is_copied(address >> @shift) {
-      old @faults
-    } else {
-      old @faults + [Fault { object, address }]
-    }
-
-  claim every page: Int {
-    @is_copied(page) == ((old self).is_copied(page) or page == address >> @shift)
-  }
+  claim @has_copied_for(old self, object, address)
 
   if edit @written_objects is some(written) { written.add(object) }
   if @table[address >> @shift] == 0 { @copy_page(Fault { object, address }) }
@@ -82,16 +101,7 @@ internal inline fn Pages.write_ref(edit self, object: Size, address: Size, word:
   require address < @shared.size
   claim @read(address) == word
   claim every at in 0..@shared.size { at == address or @read(at) == (old self).read(at) }
-  claim @faults
-    == if (old self).is_copied(address >> @shift) {
-      old @faults
-    } else {
-      old @faults + [Fault { object, address }]
-    }
-
-  claim every page: Int {
-    @is_copied(page) == ((old self).is_copied(page) or page == address >> @shift)
-  }
+  claim @has_copied_for(old self, object, address)
 
   @write(object, address, word)
   place = @place_in_copies(address)

@@ -49,6 +49,22 @@ internal spec fn Worker.accepts(self, object: Ref?) -> Bool {
   ref.stamp == @shared_stamp or ref.stamp == @private_stamp
 }
 
+// All of the worker's memory, by address.
+spec fn Worker.words(self) -> [Int] { @pages.words() + @private_words }
+
+// True if the worker differs from `earlier` by just this write to one of an object's words.
+spec fn Worker.has_written(self, earlier: Worker, object: Ref, offset: Int, word: Int) -> Bool {
+  at = object.address + offset
+  0 <= at < earlier.words().size
+    and @words() == earlier.words().with_item_at(at, word)
+    and identical(@roots, earlier.roots)
+    and if at < @pages.shared.size {
+      @pages.has_copied_for(earlier.pages, object.address, at)
+    } else {
+      identical(@pages, earlier.pages)
+    }
+}
+
 // Each worker of one heap needs a different number.
 internal fn Worker.new(image: Image, number: Size) -> Worker {
   require number > 0
@@ -98,6 +114,9 @@ pub fn Worker.number_count(self, object: Ref) -> Size fails Problem {
 
 pub fn Worker.number(self, object: Ref, index: Int) -> Int fails Problem {
   claim succeeds == (@accepts(object) and 0 <= index < @number_count(object))
+  claim if succeeds {
+    result == @words()[object.address + 1 + @ref_count(object) + index]
+  }
 
   @read(@address_of_field(object, :number(index)))
 }
@@ -106,6 +125,11 @@ pub fn Worker.set_number(edit self, object: Ref, index: Int, value: Int) fails P
   claim succeeds == (@accepts(object) and 0 <= index < (old self).number_count(object))
   claim if fails { identical(self, old self) }
   claim @pages_copied() <= (old self).pages_copied() + 1
+  claim if succeeds {
+    @has_written(old self, object, 1 + (old self).ref_count(object) + index, value)
+  }
+
+  claim if succeeds { @number(object, index) == value }
 
   at = @address_of_field(object, :number(index))
   shared_size = @shared_size()
@@ -119,6 +143,9 @@ pub fn Worker.set_number(edit self, object: Ref, index: Int, value: Int) fails P
 // Returns none if the field is empty.
 pub fn Worker.ref(self, object: Ref, index: Int) -> Ref? fails Problem {
   claim succeeds == (@accepts(object) and 0 <= index < @ref_count(object))
+  claim if succeeds {
+    (result?.address else no_object) == @words()[object.address + 1 + index]
+  }
 
   word = @read(@address_of_field(object, :ref(index)))
   if word == no_object { none } else { @ref_to(word) }
@@ -129,6 +156,11 @@ pub fn Worker.set_ref(edit self, object: Ref, index: Int, target: Ref?) fails Pr
     == (@accepts(object) and 0 <= index < (old self).ref_count(object) and @accepts(target))
   claim if fails { identical(self, old self) }
   claim @pages_copied() <= (old self).pages_copied() + 1
+  claim if succeeds {
+    @has_written(old self, object, 1 + index, target?.address else no_object)
+  }
+
+  claim if succeeds { @ref(object, index)?.address == target?.address }
 
   at = @address_of_field(object, :ref(index))
   word = if target is some(ref) { @address_of(ref) } else { no_object }
