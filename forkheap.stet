@@ -6,7 +6,7 @@ import bitset { BitSet }
 import ./compactor
 import ./objects { Header, KindNumber, Stamp, append_object, no_object, word_bytes }
 import ./pages { page_shift }
-import ./report
+import ./report { has_page }
 import ./worker { Image }
 
 pub type Worker = worker.Worker
@@ -199,14 +199,32 @@ pub fn Snapshot.fork(edit self) -> Worker {
 
 // Reports on these workers together.
 pub fn Snapshot.report(self, workers: [Worker]) -> Report fails Problem {
+  claim succeeds == every member in workers { member.shared_stamp == @image.stamp }
+  claim if succeeds {
+    result.pages_copied == workers.sum(member => member.pages_copied())
+  }
+
+  claim if succeeds {
+    result.pages_shared
+      == range_list(0, result.pages).count(page => not is_copied_by(workers, page))
+  }
+
   var writes = List<CopyingWrite>()
   for position, member in workers {
+    invariant every page: Int {
+      has_page(writes, page) == is_copied_by(workers[..position], page)
+    }
+
     if not member.is_clone_of(@image) { fail :foreign_worker }
     writes.append(member.copying_writes(position))
   }
 
   page_size = word_bytes << @image.shift
   Report.of(workers.size, page_size, @bytes().ceil_div(page_size), writes)
+}
+
+spec fn is_copied_by(workers: [Worker], page: Int) -> Bool {
+  any member in workers { member.pages.is_copied(page) }
 }
 
 // The size of the memory that the workers share.

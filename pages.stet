@@ -35,6 +35,10 @@ internal type Pages {
   claim every page, number in @table {
     number == 0 or (number <= @faults.size and @faults[number - 1].address >> @shift == page)
   }
+  // No write is on record unless its page was copied, and no page has two.
+  claim every n, fault in @faults {
+    fault.address < @shared.size and @table[fault.address >> @shift] == n + 1
+  }
 
 internal fn Pages.new(take shared: Frozen<List<Int>>, shift: PageShift) -> Pages {
   claim result.faults.is_empty()
@@ -115,6 +119,8 @@ internal fn Pages.update_private_refs(edit self, updated: fn(Int) -> Int) {
 }
 
 fn Pages.copy_page(edit self, fault: Fault) {
+  proved require fault.address < @shared.size and not @is_copied(fault.address >> @shift)
+
   page = fault.address >> @shift
   start = page << @shift
   end = min(start + (1 << @shift), @shared.size)

@@ -27,22 +27,40 @@ pub data Report {
   writes: List<CopyingWrite>,
 }
 
+internal spec fn has_page(writes: [CopyingWrite], page: Int) -> Bool {
+  any write in writes { write.page == page }
+}
+
+internal spec fn count_unwritten(pages: Int, writes: [CopyingWrite]) -> Int {
+  range_list(0, pages).count(page => not has_page(writes, page))
+}
+
 internal fn Report.of(
   workers: Size,
   page_size: Size,
   pages: Size,
   take writes: List<CopyingWrite>,
 ) -> Report {
-  var copied = BitSet.new()
-  for write in writes { copied.add(write.page) }
-  Report {
-    workers,
-    page_size,
-    pages,
-    pages_shared: pages - copied.count(),
-    pages_copied: writes.size,
-    writes,
+  require every write in writes { write.page < pages }
+  claim result.writes == old writes and result.pages_copied == result.writes.size
+  claim result.pages == pages
+  claim result.pages_shared == count_unwritten(pages, result.writes)
+
+  var copied = BitSet.new(), pages_shared = pages
+  for done, write in writes {
+    invariant every page in 0..pages { copied.has(page) == has_page(writes[..done], page) }
+    invariant pages_shared == count_unwritten(pages, writes[..done])
+
+    proof count_differs_at(
+      range_list(0, pages),
+      write.page,
+      page => not has_page(writes[..done], page),
+      page => not has_page(writes[..done + 1], page),
+    )
+    if copied.add(write.page) { pages_shared -= 1 }
   }
+
+  Report { workers, page_size, pages, pages_shared, pages_copied: writes.size, writes }
 }
 
 // Shows the totals, and then the writes in groups, costliest first.

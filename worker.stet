@@ -5,8 +5,8 @@
 import bitset { BitSet }
 import ./collector { Collector }
 import ./objects { Field, Header, Problem, Ref, Stamp, append_object, no_object, word_bytes }
-import ./pages { PageShift, Pages }
-import ./report { CopyingWrite, Report }
+import ./pages { Fault, PageShift, Pages }
+import ./report { CopyingWrite, Report, has_page }
 
 // What a worker inherits from the heap.
 internal data Image {
@@ -25,7 +25,7 @@ pub data Collection { pages_scanned: Size, bytes_kept: Int, bytes_freed: Int }
 
 // It's unique because a copy would accept the original's references after the two had diverged.
 pub unique type Worker {
-  pages: Pages,
+  internal readonly pages: Pages,
   internal readonly shared_stamp: Stamp,
   private_words: List<Int> = [],
   internal readonly private_stamp: Stamp,
@@ -215,6 +215,10 @@ pub fn Worker.private_bytes(self) -> Int { @private_words.size * word_bytes }
 
 // Reports on this worker alone. Snapshot.report covers several.
 pub fn Worker.report(self) -> Report {
+  claim result.writes == @copying_writes(0) and result.pages_copied == @pages_copied()
+  claim result.pages_shared
+    == range_list(0, @pages.count()).count(page => not @pages.is_copied(page))
+
   Report.of(1, word_bytes << @pages.shift, @pages.count(), @copying_writes(0))
 }
 
@@ -222,6 +226,11 @@ internal fn Worker.is_clone_of(self, image: Image) -> Bool { @shared_stamp == im
 
 // Returns a write for each copied page, oldest first.
 internal fn Worker.copying_writes(self, position: Size) -> List<CopyingWrite> {
+  claim result.size == @pages.faults.size
+  claim every n, write in result { write.worker == position and @names(write, @pages.faults[n]) }
+  claim every write in result { write.page < @pages.count() }
+  claim every page: Int { has_page(result, page) == @pages.is_copied(page) }
+
   @pages.faults.map(fault => {
     header = Header.of_word(@pages.shared[fault.object])
     CopyingWrite {
@@ -233,6 +242,20 @@ internal fn Worker.copying_writes(self, position: Size) -> List<CopyingWrite> {
       was_rehearsed: fault.object >= @written_start,
     }
   })
+}
+
+// True if a line of the report has the page, the object and the field of this write.
+spec fn Worker.names(self, write: CopyingWrite, fault: Fault) -> Bool {
+  first_word = @pages.shared.get(fault.object) else return false
+  if first_word < 0 { return false }
+  offset = match write.field {
+    :ref(index) => 1 + index
+    :number(index) => 1 + Header.of_word(first_word).refs + index
+  }
+
+  write.page == fault.address >> @pages.shift
+    and write.object.address == fault.object
+    and fault.object + offset == fault.address
 }
 
 fn Worker.shared_size(self) -> Size { @pages.shared.size }
