@@ -6,6 +6,8 @@
 // bitmap and a running count. So one pass can both move the objects and mend their references, and
 // only the written objects are ever held twice.
 
+part proofs/planning
+
 import bitset { BitSet }
 import ./objects { Header, no_object }
 import ./pages { PageShift }
@@ -19,6 +21,48 @@ type Block { live: u64 = 0, written: u64 = 0, quiet_to: Size = 0, written_to: Si
 
 // The reference fields of one object that marking hasn't followed yet.
 type Unvisited { at: Size, end: Size }
+
+spec type Sort = garbage | quiet | written
+
+// What the blocks say of each word.
+spec fn sorts_of(blocks: [Block]) -> [Sort] {
+  opaque
+
+  claim result.size == 64 * blocks.size
+  claim every at, sort in result { sort == blocks[at / 64].sort(at % 64) }
+
+  range_list(0, 64 * blocks.size).map(at => blocks[at / 64].sort(at % 64))
+}
+
+spec fn Block.sort(self, bit: Int) -> Sort {
+  if has_bit(@written, bit) { :written } else if has_bit(@live, bit) { :quiet } else { :garbage }
+}
+
+spec fn count_before(sorts: [Sort], sort: Sort, end: Int) -> Int {
+  require 0 <= end <= sorts.size
+  claim 0 <= result <= end
+
+  if end == 0 {
+    0
+  } else {
+    count_before(sorts, sort, end - 1) + Int(sorts[end - 1] == sort)
+  }
+}
+
+// Where a live word should go.
+spec fn destination(sorts: [Sort], written_start: Int, at: Int) -> Int {
+  require 0 <= at < sorts.size
+
+  count_before(sorts, sorts[at], at) + if sorts[at] == :written { written_start } else { 0 }
+}
+
+spec fn is_planned(blocks: [Block], written_start: Int) -> Bool {
+  every n, block in blocks {
+    block.quiet_to == count_before(sorts_of(blocks), :quiet, 64 * n)
+      and (block.written == 0
+        or block.written_to == written_start + count_before(sorts_of(blocks), :written, 64 * n))
+  }
+}
 
 // `written` has the addresses of the written objects. Returns the address at which they now start,
 // which is the end of the heap if there are none.
@@ -91,10 +135,42 @@ fn plan_moves(edit blocks: [Block], shift: PageShift) -> Size {
     block.written == 0 or (block.written_to >= result and result % (1 << shift) == 0)
   }
 
+  spec sorts = sorts_of(old blocks)
+  claim sorts_of(blocks) == sorts and is_planned(blocks, result)
+  claim result >= count_before(sorts, :quiet, sorts.size)
+
+  // No two live words get the same address, and no quiet word gets a written one's page.
+  claim every a in 0..sorts.size {
+    every b in 0..a {
+      if sorts[a] != :garbage and sorts[b] != :garbage {
+        new_address(blocks, a) != new_address(blocks, b)
+      }
+    }
+  } by {
+    destinations_differ(sorts, result)
+  }
+
+  claim every a in 0..sorts.size {
+    every b in 0..sorts.size {
+      if sorts[a] == :quiet and sorts[b] == :written {
+        new_address(blocks, a) >> shift < new_address(blocks, b) >> shift
+      }
+    }
+  } by {
+    destinations_differ(sorts, result)
+  }
+
   var quiet_to = 0, has_written = false
   for at, edit block in blocks {
     invariant has_written or every earlier in blocks[..at] { earlier.written == 0 }
+    invariant every n, each in blocks {
+      each.live == (old blocks)[n].live and each.written == (old blocks)[n].written
+    }
 
+    invariant quiet_to == count_before(sorts, :quiet, 64 * at)
+    invariant every n in 0..at { blocks[n].quiet_to == count_before(sorts, :quiet, 64 * n) }
+
+    proof count_in_block(old blocks, :quiet, at, 64)
     block.quiet_to = quiet_to
     quiet_to += block.quiet().count_ones()
     has_written = has_written or block.written != 0
@@ -104,7 +180,17 @@ fn plan_moves(edit blocks: [Block], shift: PageShift) -> Size {
 
   written_start = quiet_to.round_up(1 << shift)
   var written_to = written_start
-  for edit block in blocks {
+  for at, edit block in blocks {
+    invariant every n, each in blocks {
+      each.live == (old blocks)[n].live and each.written == (old blocks)[n].written
+    }
+
+    invariant written_to == written_start + count_before(sorts, :written, 64 * at)
+    invariant every n in 0..at {
+      blocks[n].written_to == written_start + count_before(sorts, :written, 64 * n)
+    }
+
+    proof count_in_block(old blocks, :written, at, 64)
     block.written_to = written_to
     written_to += block.written.count_ones()
   }
@@ -141,7 +227,14 @@ fn move_objects(edit words: List<Int>, blocks: [Block], written_start: Size) {
 }
 
 inline fn new_address(blocks: [Block], address: Size) -> Size {
+  claim every written_start: Int {
+    if is_planned(blocks, written_start) and sorts_of(blocks)[address] != :garbage {
+      result == destination(sorts_of(blocks), written_start, address)
+    }
+  }
+
   block = blocks[address / 64]
+  proof count_in_block(blocks, sorts_of(blocks)[address], address / 64, address % 64)
   earlier = bit_of(address) - 1
   if is_written(blocks, address) {
     block.written_to + (block.written & earlier).count_ones()

@@ -1,0 +1,61 @@
+// Shows that counting bits in the blocks gives each word the place that `destination` says.
+
+part of compactor
+
+spec fn Block.bits(self, sort: Sort) -> u64 {
+  match sort {
+    :garbage => ~(@live | @written)
+    :quiet => @live & ~@written
+    :written => @written
+  }
+}
+
+spec fn ones_below(bits: u64, end: Int) -> Int {
+  require 0 <= end <= 64
+
+  if end == 64 { bits.count_ones() } else { (bits & ((u64(1) <<% end) -% 1)).count_ones() }
+}
+
+proof fn one_more_bit(bits: u64, at: Int) {
+  require 0 <= at < 64
+  claim ones_below(bits, at + 1) == ones_below(bits, at) + Int(has_bit(bits, at)) by { cases at }
+}
+
+proof fn count_in_block(blocks: [Block], sort: Sort, n: Int, end: Int) {
+  require 0 <= n < blocks.size, 0 <= end <= 64
+  decreases end
+  claim count_before(sorts_of(blocks), sort, 64 * n + end)
+    == count_before(sorts_of(blocks), sort, 64 * n) + ones_below(blocks[n].bits(sort), end)
+
+  if end > 0 {
+    count_in_block(blocks, sort, n, end - 1)
+    one_more_bit(blocks[n].bits(sort), end - 1)
+    prove (sorts_of(blocks)[64 * n + end - 1] == sort) == has_bit(blocks[n].bits(sort), end - 1)
+  }
+}
+
+proof fn count_grows(sorts: [Sort], sort: Sort, at: Int, later: Int) {
+  require 0 <= at < later <= sorts.size
+  claim count_before(sorts, sort, at) + Int(sorts[at] == sort) <= count_before(sorts, sort, later)
+}
+
+proof fn destinations_differ(sorts: [Sort], written_start: Int) {
+  require written_start >= count_before(sorts, :quiet, sorts.size)
+  claim every at, sort in sorts {
+    if sort != :garbage {
+      (destination(sorts, written_start, at) >= written_start) == (sort == :written)
+    }
+  } by {
+    count_grows(sorts, :quiet, at, sorts.size)
+  }
+
+  claim every a in 0..sorts.size {
+    every b in 0..a {
+      if sorts[a] != :garbage and sorts[b] != :garbage {
+        destination(sorts, written_start, a) != destination(sorts, written_start, b)
+      }
+    }
+  } by {
+    count_grows(sorts, sorts[b], b, a)
+  }
+}
