@@ -4,6 +4,7 @@ pub module
 
 import bitset { BitSet }
 import ./compactor
+import ./memory { Memory, Object, with_object }
 import ./objects { Header, KindNumber, Stamp, append_object, no_object, word_bytes }
 import ./pages { page_shift }
 import ./report { has_page }
@@ -31,6 +32,7 @@ pub unique type Heap {
   pub readonly page_size: PageSize,
   stamp: Stamp,
   words: List<Int> = [],
+  layout: ProofOnly<List<Object>> = proof_only([]),
   roots: Map<Text, Size> = Map(),
   kind_names: List<Text> = [],
   // The addresses of the objects that a rehearsal has written.
@@ -38,6 +40,26 @@ pub unique type Heap {
   worker_count: Size = 0,
 }
   claim every pub method { @stamp == old @stamp and @worker_count >= old @worker_count }
+  // It stays sound, and its Refs stay genuine.
+  claim every pub method except [set_number, set_ref, set_root] {
+    if (old self).is_sound() { @is_sound() }
+  }
+  claim every pub method {
+    every ref: Ref {
+      if (old self).is_genuine(ref) { @is_genuine(ref) }
+    }
+  }
+
+spec fn Heap.memory(self) -> Memory { Memory { words: @words, layout: @layout } }
+
+spec fn Heap.is_sound(self) -> Bool { @memory().is_sound() and @memory().has_roots(@roots) }
+
+// False of a Ref that the heap would accept although it has no object there. Only another heap that
+// drew the same random owner could make one.
+spec fn Heap.is_genuine(self, object: Ref?) -> Bool {
+  ref = object else return true
+  not @accepts(ref) or @memory().is_start(ref.address)
+}
 
 spec fn Heap.accepts(self, object: Ref?) -> Bool {
   ref = object else return true
@@ -45,6 +67,8 @@ spec fn Heap.accepts(self, object: Ref?) -> Bool {
 }
 
 pub fn Heap.new(page_size: PageSize = 4096) -> Heap uses Random {
+  claim result.is_sound()
+
   // The random owner is only there to tell this heap's references from another heap's.
   Heap { page_size, stamp: Stamp { owner: u64(Random.below(Int.max_value())), moves: 0 } }
 }
@@ -59,8 +83,12 @@ pub fn Heap.kind(edit self, name: Str) -> Kind fails Problem {
 
 // Adds an object with this many references, all empty, and this many numbers, all 0.
 pub fn Heap.allocate(edit self, kind: Kind, refs: Int = 0, numbers: Int = 0) -> Ref fails Problem {
+  claim if fails { identical(self, old self) }
+  claim if succeeds and (old self).is_sound() { @accepts(result) and @is_genuine(result) }
+
   if kind.heap != @stamp.owner { fail :foreign_kind }
   header = Header.checked(kind.number, refs, numbers)
+  @layout = proof_only(with_object(@layout, header))
   @ref_to(append_object(edit @words, header))
 }
 
@@ -85,6 +113,7 @@ pub fn Heap.number(self, object: Ref, index: Int) -> Int fails Problem {
 pub fn Heap.set_number(edit self, object: Ref, index: Int, value: Int) fails Problem {
   claim succeeds == (@accepts(object) and 0 <= index < (old self).number_count(object))
   claim if fails { identical(self, old self) }
+  claim if (old self).is_sound() and @is_genuine(object) { @is_sound() }
 
   at = @address_of_field(object, :number(index))
   @words[at] = value
@@ -93,6 +122,7 @@ pub fn Heap.set_number(edit self, object: Ref, index: Int, value: Int) fails Pro
 // Returns none if the field is empty.
 pub fn Heap.ref(self, object: Ref, index: Int) -> Ref? fails Problem {
   claim succeeds == (@accepts(object) and 0 <= index < @ref_count(object))
+  claim if succeeds and @is_sound() and @is_genuine(object) { @is_genuine(result) }
 
   word = @words[@address_of_field(object, :ref(index))]
   if word == no_object { none } else { @ref_to(word) }
@@ -102,17 +132,23 @@ pub fn Heap.set_ref(edit self, object: Ref, index: Int, target: Ref?) fails Prob
   claim succeeds
     == (@accepts(object) and 0 <= index < (old self).ref_count(object) and @accepts(target))
   claim if fails { identical(self, old self) }
+  claim if (old self).is_sound() and @is_genuine(object) and @is_genuine(target) { @is_sound() }
 
   at = @address_of_field(object, :ref(index))
   @words[at] = if target is some(ref) { ref.address_under(@stamp) } else { no_object }
 }
 
-pub fn Heap.root(self, name: Str) -> Ref? { @ref_to(try @roots.get(name)) }
+pub fn Heap.root(self, name: Str) -> Ref? {
+  claim if @is_sound() { @is_genuine(result) }
+
+  @ref_to(try @roots.get(name))
+}
 
 // Names an object, so that it's kept and workers can find it. Passing none removes the root.
 pub fn Heap.set_root(edit self, name: Str, target: Ref?) fails Problem {
   claim succeeds == @accepts(target)
   claim if fails { identical(self, old self) }
+  claim if (old self).is_sound() and @is_genuine(target) { @is_sound() }
 
   if target is some(ref) {
     @roots[name] = ref.address_under(@stamp)
@@ -127,6 +163,8 @@ pub fn Heap.bytes(self) -> Int { @words.size * word_bytes }
 // Runs a job in a throwaway worker, to learn which objects it writes. The heap's contents stay as
 // they were. What several rehearsals learn adds up, and includes the writes of a job that fails.
 pub fn Heap.rehearse<E>(edit self, job: fn(edit Worker) fails E) fails E {
+  claim @memory() == (old self).memory() and identical(@roots, old @roots)
+
   // Its worker has a new number, so it refuses the private Refs of every other.
   claim @worker_count == old @worker_count + 1
   claim before Worker.start_rehearsal(member) {

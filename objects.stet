@@ -112,6 +112,20 @@ internal fn Header.field_at(self, offset: Size) -> Field {
 
 // Adds an object whose references are empty and whose numbers are 0, and returns where it starts.
 internal fn append_object(edit words: List<Int>, header: Header) -> Size {
+  claim result == old words.size and words.size == result + header.size()
+  claim every at, word in words {
+    word
+      == if at < result {
+        (old words)[at]
+      } else if at == result {
+        header.word()
+      } else if at <= result + header.refs {
+        no_object
+      } else {
+        0
+      }
+  }
+
   start = words.size
   words.push(header.word())
   words.grow_by(header.refs, no_object)
