@@ -6,9 +6,10 @@
 // bitmap and a running count. So one pass can both move the objects and mend their references, and
 // only the written objects are ever held twice.
 
-part proofs/planning
+part proofs/marking, proofs/planning
 
 import bitset { BitSet }
+import ./memory { Memory, Object }
 import ./objects { Header, no_object }
 import ./pages { PageShift }
 
@@ -18,6 +19,7 @@ const lookahead = 32
 // Describes 64 words of the heap, with a bit for each. The written words are among the live ones.
 // It also says where the block's first quiet word and its first written word will go.
 type Block { live: u64 = 0, written: u64 = 0, quiet_to: Size = 0, written_to: Size = 0 }
+  claim @written & ~@live == 0
 
 // The reference fields of one object that marking hasn't followed yet.
 type Unvisited { at: Size, end: Size }
@@ -71,11 +73,12 @@ internal fn compact(
   edit roots: Map<Text, Size>,
   written: BitSet,
   shift: PageShift,
+  layout: ProofOnly<List<Object>>,
 ) -> Size {
   loaded_size = words.size
   var blocks = List.filled(loaded_size.ceil_div(64), Block {})
-  mark_reachable(roots, words, edit blocks)
-  mark_written(written, words, edit blocks)
+  mark_reachable(roots, words, edit blocks, layout)
+  mark_written(written, words, edit blocks, layout)
   written_start = plan_moves(edit blocks, shift)
   move_objects(edit words, blocks, written_start)
   for _, edit root in roots { root = new_address(blocks, root) }
@@ -87,13 +90,40 @@ internal fn compact(
 
 // Marking mostly waits for memory. So each target is prefetched and put in a short queue, and only
 // looked at when its turn comes, which lets the cache misses overlap.
-fn mark_reachable(roots: Map<Text, Size>, words: [Int], edit blocks: [Block]) {
+fn mark_reachable(
+  roots: Map<Text, Size>,
+  words: [Int],
+  edit blocks: [Block],
+  layout: ProofOnly<List<Object>>,
+) {
+  spec heap = Memory { words, layout }
+  spec is_sound = heap.is_sound() and heap.has_roots(roots)
+  proved require 64 * blocks.size >= words.size, every sort in sorts_of(blocks) { sort == :garbage }
+  claim has_more_marked(sorts_of(blocks), sorts_of(old blocks))
+  claim every _, root in roots { is_marked(sorts_of(blocks), root) }
+  claim if is_sound { is_marking(sorts_of(blocks), heap, [], []) }
+
   var stack = List<Unvisited>()
-  for _, root in roots { mark(root, words, edit blocks, edit stack) }
+  for _, root in roots {
+    invariant has_more_marked(sorts_of(blocks), sorts_of(old blocks))
+    invariant every name, each in roots { _rest.has(name) or is_marked(sorts_of(blocks), each) }
+    invariant if is_sound { is_marking(sorts_of(blocks), heap, stack, []) }
+
+    mark(root, words, edit blocks, edit stack, layout, proof_only([]))
+  }
 
   var queue = [0; lookahead], added: Size = 0, removed: Size = 0
+  spec var queued: [Int] = []
   loop {
+    invariant has_more_marked(sorts_of(blocks), sorts_of(old blocks))
+    invariant every _, root in roots { is_marked(sorts_of(blocks), root) }
+    invariant is_ring(queue, removed, added, queued)
+    invariant if is_sound { is_marking(sorts_of(blocks), heap, stack, queued) }
+
     while added - removed < lookahead and stack.pop() is some(fields) {
+      invariant is_ring(queue, removed, added, queued)
+      invariant if is_sound { is_marking(sorts_of(blocks), heap, stack, queued) }
+
       if fields.at + 1 < fields.end { stack.push(Unvisited { ..fields, at: fields.at + 1 }) }
       target = words[fields.at]
       if target == no_object { continue }
@@ -101,29 +131,78 @@ fn mark_reachable(roots: Map<Text, Size>, words: [Int], edit blocks: [Block]) {
       blocks.prefetch(target / 64)
       queue[added % lookahead] = target
       added += 1
+      spec queued = queued + [target]
     }
 
     if removed == added { return }
-    mark(queue[removed % lookahead], words, edit blocks, edit stack)
+    spec queued = queued[1..]
+    mark(queue[removed % lookahead], words, edit blocks, edit stack, layout, proof_only(queued))
     removed += 1
   }
 }
 
-inline fn mark(address: Size, words: [Int], edit blocks: [Block], edit stack: List<Unvisited>) {
+inline fn mark(
+  address: Size,
+  words: [Int],
+  edit blocks: [Block],
+  edit stack: List<Unvisited>,
+  layout: ProofOnly<List<Object>>,
+  queued: ProofOnly<List<Int>>,
+) {
+  spec heap = Memory { words, layout }
+  claim has_more_marked(sorts_of(blocks), sorts_of(old blocks))
+    and is_marked(sorts_of(blocks), address)
+  claim if heap.is_sound()
+      and is_marking(sorts_of(old blocks), heap, old stack, [address] + queued) {
+    is_marking(sorts_of(blocks), heap, stack, queued)
+  }
+
   if is_live(blocks, address) { return }
 
   header = Header.of_word(words[address])
-  each_mask(address, address + header.size(), (block, mask) => { blocks[block].live |= mask })
+  mark_words(edit blocks, address, address + header.size(), are_written: false)
   if header.refs > 0 {
     stack.push(Unvisited { at: address + 1, end: address + 1 + header.refs })
   }
 }
 
-fn mark_written(written: BitSet, words: [Int], edit blocks: [Block]) {
+fn mark_written(
+  written: BitSet,
+  words: [Int],
+  edit blocks: [Block],
+  layout: ProofOnly<List<Object>>,
+) {
+  spec heap = Memory { words, layout }
+  spec sorts = sorts_of(old blocks)
+  spec is_sound = heap.is_sound() and marks_whole_objects(sorts, heap) and heap.has_starts(written)
+  claim if is_sound {
+    every at, sort in sorts_of(blocks) {
+      sort
+        == if is_marked(sorts, at) and written.has(layout[at].start) { :written } else { sorts[at] }
+    }
+  }
+
   for address in written.iter() {
+    invariant if is_sound {
+      every at, sort in sorts_of(blocks) {
+        sort
+          == if is_marked(sorts, at)
+              and written.has(layout[at].start)
+              and not _rest.has(layout[at].start) {
+                :written
+              } else {
+                sorts[at]
+              }
+      }
+    }
+
     if not is_live(blocks, address) { continue }
-    end = address + Header.of_word(words[address]).size()
-    each_mask(address, end, (block, mask) => { blocks[block].written |= mask })
+    mark_words(
+      edit blocks,
+      address,
+      address + Header.of_word(words[address]).size(),
+      are_written: true,
+    )
   }
 }
 
@@ -255,12 +334,27 @@ inline fn is_live(blocks: [Block], address: Size) -> Bool {
 
 inline fn bit_of(address: Size) -> u64 { u64(1) << (address % 64) }
 
-// Calls `visit` with each block that holds some of the words in start..end, and those words' bits.
-inline fn each_mask(start: Size, end: Size, visit: fn(Size, u64)) {
+// Marks the words in start..end as live, a block at a time.
+inline fn mark_words(edit blocks: [Block], start: Size, end: Size, are_written: Bool) {
+  claim end <= max(start, 64 * blocks.size)
+  claim has_marked(sorts_of(blocks), sorts_of(old blocks), start, end, are_written)
+
   var at = start
   while at < end {
+    invariant start <= at <= max(start, min(end, 64 * blocks.size))
+    invariant has_marked(sorts_of(blocks), sorts_of(old blocks), start, at, are_written)
+
     count = min(end - at, 64 - at % 64)
-    visit(at / 64, (u64.max_value() >> (64 - count)) << (at % 64))
+    mask = mask_of(at % 64, count)
+    blocks[at / 64].live |= mask
+    if are_written { blocks[at / 64].written |= mask }
     at += count
   }
+}
+
+inline fn mask_of(first: Int, count: Int) -> u64 {
+  require first >= 0, count > 0, first + count <= 64
+  claim every bit in 0..64 { has_bit(result, bit) == (first <= bit < first + count) }
+
+  (u64.max_value() >> (64 - count)) << first
 }

@@ -193,7 +193,8 @@ pub fn Heap.arrange(take self) -> Snapshot {
   claim result.image.stamp.owner == old @stamp.owner and result.image.stamp.moves > old @stamp.moves
   claim result.worker_count == old @worker_count
 
-  written_start = compactor.compact(edit @words, edit @roots, @written, page_shift(@page_size))
+  written_start =
+    compactor.compact(edit @words, edit @roots, @written, page_shift(@page_size), @layout)
   words = Frozen.of(@words.take())
   stamp = Stamp { ..@stamp, moves: @stamp.moves + 1 }
   Snapshot { image: @image(words, stamp, written_start), worker_count: @worker_count }

@@ -1,5 +1,6 @@
 // What the claims mean by memory that's sound. Nothing here is compiled.
 
+import bitset { BitSet }
 import ./objects { Header, no_object }
 
 internal spec data Object { start: Int, header: Header }
@@ -42,6 +43,12 @@ internal spec fn is_tiled(layout: [Object]) -> Bool {
 
 internal spec fn Memory.has_roots(self, roots: Map<Text, Size>) -> Bool {
   every _, root in roots { @is_start(root) }
+}
+
+internal spec fn Memory.has_starts(self, addresses: BitSet) -> Bool {
+  every at: Int {
+    if addresses.has(at) { @is_start(at) }
+  }
 }
 
 // Returns the layout with one more object at its end.
