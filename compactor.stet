@@ -6,10 +6,11 @@
 // bitmap and a running count. So one pass can both move the objects and mend their references, and
 // only the written objects are ever held twice.
 
-part proofs/marking, proofs/planning
+part proofs/marking, proofs/moving, proofs/planning
 
 import bitset { BitSet }
 import ./memory { Memory, Object }
+import ./moves { Moves }
 import ./objects { Header, no_object }
 import ./pages { PageShift }
 
@@ -80,7 +81,7 @@ internal fn compact(
   mark_reachable(roots, words, edit blocks, layout)
   mark_written(written, words, edit blocks, layout)
   written_start = plan_moves(edit blocks, shift)
-  move_objects(edit words, blocks, written_start)
+  move_objects(edit words, blocks, written_start, layout)
   for _, edit root in roots { root = new_address(blocks, root) }
 
   // Shrinking copies the list, so it's only worth the peak in memory if most of it was garbage.
@@ -277,16 +278,55 @@ fn plan_moves(edit blocks: [Block], shift: PageShift) -> Size {
   written_start
 }
 
-fn move_objects(edit words: List<Int>, blocks: [Block], written_start: Size) {
+fn move_objects(
+  edit words: List<Int>,
+  blocks: [Block],
+  written_start: Size,
+  layout: ProofOnly<List<Object>>,
+) {
+  spec heap = Memory { words: old words, layout }
+  spec sorts = sorts_of(blocks)
+  spec moves = planned_moves(sorts, written_start, old words.size)
+  spec is_sound = heap.is_sound() and is_marking(sorts, heap, [], [])
+  proved require words.size <= sorts.size, is_planned(blocks, written_start)
+  proved require written_start >= count_before(sorts, :quiet, sorts.size)
+  claim if is_sound {
+    moves.turns(heap, Memory { words, layout: moves.new_layout(layout) })
+  }
+
+  proof if is_sound { plan_fits(sorts, written_start, heap) }
+
   // The written objects wait here, since their new place may still hold objects that haven't moved.
   var written_words = List<Int>()
   var from = 0, to = 0
   while from < words.size {
+    invariant words.size == heap.words.size
+    invariant if is_sound {
+      (heap.is_start(from) or from == words.size)
+        and to == count_before(sorts, :quiet, from)
+        and written_words.size == count_before(sorts, :written, from)
+    }
+
+    invariant if is_sound {
+      every at in from..words.size { words[at] == heap.words[at] }
+    }
+
+    invariant if is_sound { has_gathered(words, :quiet, from, sorts, heap, moves) }
+    invariant if is_sound {
+      has_gathered(written_words, :written, from, sorts, heap, moves)
+    }
+
     header = Header.of_word(words[from])
     size = header.size()
+    proof if is_sound {
+      count_over_run(sorts, :quiet, from, from + size)
+      count_over_run(sorts, :written, from, from + size)
+    }
+
     if is_live(blocks, from) {
-      for edit target in words[from + 1..from + 1 + header.refs] {
-        if target != no_object { target = new_address(blocks, target) }
+      mend_refs(edit words[from + 1..from + 1 + header.refs], blocks, proof_only(written_start))
+      prove if is_sound {
+        every at in from..from + size { moves.mended(heap, at) == words[at] }
       }
 
       if is_written(blocks, from) {
@@ -300,9 +340,30 @@ fn move_objects(edit words: List<Int>, blocks: [Block], written_start: Size) {
     from += size
   }
 
+  proof if is_sound and from < sorts.size {
+    count_over_run(sorts, :quiet, from, sorts.size)
+    count_over_run(sorts, :written, from, sorts.size)
+  }
+
   words.truncate(to)
   words.grow_to(written_start, 0)
   words.extend(written_words)
+}
+
+inline fn mend_refs(edit refs: [Int], blocks: [Block], written_start: ProofOnly<Int>) {
+  spec sorts = sorts_of(blocks)
+  proved require is_planned(blocks, written_start)
+  claim every n, target in old refs {
+    if is_marked(sorts, target) {
+      refs[n] == destination(sorts, written_start, target)
+    } else {
+      target != no_object or refs[n] == no_object
+    }
+  }
+
+  for edit target in refs {
+    if target != no_object { target = new_address(blocks, target) }
+  }
 }
 
 inline fn new_address(blocks: [Block], address: Size) -> Size {

@@ -1,0 +1,101 @@
+// Shows that sending each live word to its destination moves the objects whole.
+
+part of compactor
+
+// The address of the word that has `count` words of its sort before it.
+spec fn nth_word(sorts: [Sort], sort: Sort, count: Int, end: Int) -> Int {
+  require 0 <= end <= sorts.size, 0 <= count < count_before(sorts, sort, end)
+  decreases end
+  claim 0 <= result < end and sorts[result] == sort and count_before(sorts, sort, result) == count
+
+  if count < count_before(sorts, sort, end - 1) {
+    nth_word(sorts, sort, count, end - 1)
+  } else {
+    end - 1
+  }
+}
+
+// Undoes `destination`.
+spec fn source(sorts: [Sort], written_start: Int, new: Int) -> Int? {
+  if 0 <= new < count_before(sorts, :quiet, sorts.size) {
+    nth_word(sorts, :quiet, new, sorts.size)
+  } else if 0 <= new - written_start < count_before(sorts, :written, sorts.size) {
+    nth_word(sorts, :written, new - written_start, sorts.size)
+  } else {
+    none
+  }
+}
+
+spec fn planned_moves(sorts: [Sort], written_start: Int, size: Int) -> Moves {
+  opaque
+
+  require 0 <= size <= sorts.size, written_start >= 0
+  claim result.to.size == size
+  claim result.from.size == written_start + count_before(sorts, :written, sorts.size)
+  claim every at, to in result.to {
+    if sorts[at] == :garbage { to is none } else { to == destination(sorts, written_start, at) }
+  }
+
+  claim every new, from in result.from { from == source(sorts, written_start, new) }
+
+  new_size = written_start + count_before(sorts, :written, sorts.size)
+  Moves {
+    to: range_list(0, size).map(at => if sorts[at] == :garbage {
+      none
+    } else {
+      some(destination(sorts, written_start, at))
+    }),
+    from: range_list(0, new_size).map(new => source(sorts, written_start, new)),
+  }
+}
+
+proof fn count_over_run(sorts: [Sort], sort: Sort, start: Int, end: Int) {
+  require 0 <= start < sorts.size,
+    start <= end <= sorts.size,
+    every at in start..end { sorts[at] == sorts[start] }
+  claim every at in start..end + 1 {
+    count_before(sorts, sort, at)
+      == count_before(sorts, sort, start) + if sorts[start] == sort { at - start } else { 0 }
+  }
+}
+
+proof fn plan_fits(sorts: [Sort], written_start: Int, heap: Memory) {
+  require heap.is_sound(), marks_whole_objects(sorts, heap)
+  require written_start >= count_before(sorts, :quiet, sorts.size)
+  claim planned_moves(sorts, written_start, heap.words.size).fits(heap.layout)
+
+  destinations_differ(sorts, written_start)
+  prove every at, sort in sorts {
+    if sort != :garbage {
+      source(sorts, written_start, destination(sorts, written_start, at)) == at
+    }
+  } by {
+    count_grows(sorts, sort, at, sorts.size)
+  }
+
+  prove every at, object in heap.layout {
+    destination(sorts, written_start, at)
+      == destination(sorts, written_start, object.start) + at - object.start
+  } by {
+    count_over_run(sorts, sorts[at], object.start, at)
+  }
+}
+
+// True if each word of this sort below `end` is in its place in `space`, and has been mended.
+spec fn has_gathered(
+  space: [Int],
+  sort: Sort,
+  end: Int,
+  sorts: [Sort],
+  heap: Memory,
+  moves: Moves,
+) -> Bool {
+  0 <= end <= sorts.size and every at in 0..end {
+    new = count_before(sorts, sort, at)
+    if sorts[at] == sort {
+      new < count_before(sorts, sort, end)
+        and new < space.size
+        and moves.mended(heap, at) == space[new]
+    }
+  }
+}
