@@ -10,8 +10,8 @@ part proofs/marking, proofs/moving, proofs/planning
 
 import bitset { BitSet }
 import ./memory { Memory, Object }
-import ./moves { Moves }
-import ./objects { Header, no_object }
+import ./moves { Moves, moving_keeps_sound }
+import ./objects { Header, no_object, word_bytes }
 import ./pages { PageShift }
 
 // How many cache misses to keep under way at once.
@@ -74,8 +74,22 @@ internal fn compact(
   edit roots: Map<Text, Size>,
   written: BitSet,
   shift: PageShift,
-  layout: ProofOnly<List<Object>>,
+  edit layout: ProofOnly<List<Object>>,
 ) -> Size {
+  spec heap = Memory { words: old words, layout: old layout }
+  spec is_sound = heap.is_sound() and heap.has_roots(old roots) and heap.has_starts(written)
+  claim if is_sound {
+    Memory { words, layout }.is_sound() and Memory { words, layout }.has_roots(roots)
+  }
+
+  claim if is_sound {
+    any moves: Moves {
+      moves.turns(heap, Memory { words, layout })
+        and moves.carries(old roots, roots)
+        and moves.separates(heap, written, result, word_bytes << shift)
+    }
+  }
+
   loaded_size = words.size
   var blocks = List.filled(loaded_size.ceil_div(64), Block {})
   mark_reachable(roots, words, edit blocks, layout)
@@ -83,6 +97,16 @@ internal fn compact(
   written_start = plan_moves(edit blocks, shift)
   move_objects(edit words, blocks, written_start, layout)
   for _, edit root in roots { root = new_address(blocks, root) }
+
+  spec planned = planned_moves(sorts_of(blocks), written_start, loaded_size)
+  layout = proof_only(planned.new_layout(layout))
+  proof if is_sound {
+    prove is_marking(sorts_of(blocks), heap, [], [])
+    prove planned.turns(heap, Memory { words, layout })
+    prove planned.carries(old roots, roots)
+    moving_keeps_sound(heap, Memory { words, layout }, planned)
+    plan_separates(sorts_of(blocks), written_start, heap, written, word_bytes << shift)
+  }
 
   // Shrinking copies the list, so it's only worth the peak in memory if most of it was garbage.
   if words.size < loaded_size / 2 { words.shrink_to_fit() }
@@ -218,6 +242,9 @@ fn plan_moves(edit blocks: [Block], shift: PageShift) -> Size {
   spec sorts = sorts_of(old blocks)
   claim sorts_of(blocks) == sorts and is_planned(blocks, result)
   claim result >= count_before(sorts, :quiet, sorts.size)
+  claim every sort in sorts {
+    sort != :written or (result * word_bytes) % (word_bytes << shift) == 0
+  }
 
   // No two live words get the same address, and no quiet word gets a written one's page.
   claim every a in 0..sorts.size {

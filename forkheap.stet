@@ -5,6 +5,7 @@ pub module
 import bitset { BitSet }
 import ./compactor
 import ./memory { Memory, Object, with_object }
+import ./moves { Moves }
 import ./objects { Header, KindNumber, Stamp, append_object, no_object, word_bytes }
 import ./pages { page_shift }
 import ./report { has_page }
@@ -41,7 +42,7 @@ pub unique type Heap {
 }
   claim every pub method { @stamp == old @stamp and @worker_count >= old @worker_count }
   // It stays sound, and its Refs stay genuine.
-  claim every pub method except [set_number, set_ref, set_root] {
+  claim every pub method except [set_number, set_ref, set_root, rehearse] {
     if (old self).is_sound() { @is_sound() }
   }
   claim every pub method {
@@ -52,7 +53,9 @@ pub unique type Heap {
 
 spec fn Heap.memory(self) -> Memory { Memory { words: @words, layout: @layout } }
 
-spec fn Heap.is_sound(self) -> Bool { @memory().is_sound() and @memory().has_roots(@roots) }
+spec fn Heap.is_sound(self) -> Bool {
+  @memory().is_sound() and @memory().has_roots(@roots) and @memory().has_starts(@written)
+}
 
 // False of a Ref that the heap would accept although it has no object there. Only another heap that
 // drew the same random owner could make one.
@@ -165,6 +168,13 @@ pub fn Heap.bytes(self) -> Int { @words.size * word_bytes }
 pub fn Heap.rehearse<E>(edit self, job: fn(edit Worker) fails E) fails E {
   claim @memory() == (old self).memory() and identical(@roots, old @roots)
 
+  // It adds what its worker noted to the written objects, even if the job fails.
+  claim any Worker.end_rehearsal returned noted {
+    (every at: Int {
+      @written.has(at) == ((old @written).has(at) or noted.has(at))
+    }) and if (old self).is_sound() and @memory().has_starts(noted) { @is_sound() }
+  }
+
   // Its worker has a new number, so it refuses the private Refs of every other.
   claim @worker_count == old @worker_count + 1
   claim before Worker.start_rehearsal(member) {
@@ -193,8 +203,23 @@ pub fn Heap.arrange(take self) -> Snapshot {
   claim result.image.stamp.owner == old @stamp.owner and result.image.stamp.moves > old @stamp.moves
   claim result.worker_count == old @worker_count
 
+  // All that the roots reach is kept as it was, and no written object shares a page with a quiet
+  // one.
+  claim if (old self).is_sound() {
+    result.image.is_sound() and any moves: Moves {
+      moves.turns((old self).memory(), result.image.memory())
+        and moves.carries(old @roots, result.image.roots)
+        and moves.separates(
+          (old self).memory(),
+          old @written,
+          result.image.written_start,
+          old @page_size,
+        )
+    }
+  }
+
   written_start =
-    compactor.compact(edit @words, edit @roots, @written, page_shift(@page_size), @layout)
+    compactor.compact(edit @words, edit @roots, @written, page_shift(@page_size), edit @layout)
   words = Frozen.of(@words.take())
   stamp = Stamp { ..@stamp, moves: @stamp.moves + 1 }
   Snapshot { image: @image(words, stamp, written_start), worker_count: @worker_count }
@@ -203,6 +228,7 @@ pub fn Heap.arrange(take self) -> Snapshot {
 fn Heap.image(self, take words: Frozen<List<Int>>, stamp: Stamp, written_start: Size) -> Image {
   Image {
     words,
+    layout: @layout,
     shift: page_shift(@page_size),
     stamp,
     roots: @roots,

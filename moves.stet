@@ -1,8 +1,9 @@
 // What the claims mean by moving objects without harming them, as both arranging and collecting
 // do. Nothing here is compiled.
 
+import bitset { BitSet }
 import ./memory { Memory, Object, is_tiled }
-import ./objects { Header, no_object }
+import ./objects { Header, no_object, word_bytes }
 
 // `to` has the new address of each old word, or none if it was dropped. `from` has the old address
 // of each new word, or none if it's padding.
@@ -71,6 +72,29 @@ internal spec fn Moves.turns(self, before: Memory, after: Memory) -> Bool {
 internal spec fn Moves.carries(self, before: Map<Text, Size>, after: Map<Text, Size>) -> Bool {
   (every name, _ in after { before.has(name) })
     and every name, root in before { after.get(name) is some(new) and @of(root) == new }
+}
+
+// True if just the written objects went to `written_start` or above, and no word of one is on a
+// page with a word of a quiet object.
+internal spec fn Moves.separates(
+  self,
+  before: Memory,
+  written: BitSet,
+  written_start: Int,
+  page_size: Int,
+) -> Bool {
+  page_size > 0
+    and @to.size == before.layout.size
+    and (every at, object in before.layout {
+      if @to[at] is some(new) { (new >= written_start) == object.is_in(written) }
+    })
+    and every a in @to {
+      every b in @to {
+        if a is some(quiet) and b is some(changed) and quiet < written_start <= changed {
+          quiet * word_bytes / page_size < changed * word_bytes / page_size
+        }
+      }
+    }
 }
 
 internal proof fn moving_keeps_sound(before: Memory, after: Memory, moves: Moves) {

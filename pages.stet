@@ -9,7 +9,11 @@ pub type PageSize = Int where 64 <= it <= 1 << 30 and it.is_power_of_two()
 // A page has 2 to this power words.
 internal type PageShift = Int where 3 <= it <= 27
 
-internal fn page_shift(size: PageSize) -> PageShift { u64(size / word_bytes).trailing_zeros() }
+internal fn page_shift(size: PageSize) -> PageShift {
+  claim word_bytes << result == size
+
+  u64(size / word_bytes).trailing_zeros()
+}
 
 // The write that made a worker copy a page, as the addresses of the object and of its field.
 internal data Fault { object: Size, address: Size }

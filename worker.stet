@@ -4,6 +4,7 @@
 
 import bitset { BitSet }
 import ./collector { Collector }
+import ./memory { Memory, Object }
 import ./objects { Field, Header, Problem, Ref, Stamp, append_object, no_object, word_bytes }
 import ./pages { Fault, PageShift, Pages }
 import ./report { CopyingWrite, Report, has_page }
@@ -11,12 +12,19 @@ import ./report { CopyingWrite, Report, has_page }
 // What a worker inherits from the heap.
 internal data Image {
   words: Frozen<List<Int>>,
+  layout: ProofOnly<List<Object>>,
   shift: PageShift,
   stamp: Stamp,
   roots: Map<Text, Size>,
   // The objects from this address on were written in rehearsal.
   written_start: Size,
   kind_names: Frozen<List<Text>>,
+}
+
+internal spec fn Image.memory(self) -> Memory { Memory { words: @words.value, layout: @layout } }
+
+internal spec fn Image.is_sound(self) -> Bool {
+  @memory().is_sound() and @memory().has_roots(@roots)
 }
 
 // What one collection did. The pages that it scanned are the shared ones that the worker has

@@ -81,6 +81,29 @@ proof fn plan_fits(sorts: [Sort], written_start: Int, heap: Memory) {
   }
 }
 
+proof fn plan_separates(
+  sorts: [Sort],
+  written_start: Int,
+  heap: Memory,
+  written: BitSet,
+  page_size: Int,
+) {
+  require heap.layout.size <= sorts.size, page_size > 0
+  require written_start >= count_before(sorts, :quiet, sorts.size)
+  require every sort in sorts {
+    sort != :written or (written_start * word_bytes) % page_size == 0
+  }
+
+  require every at, object in heap.layout {
+    sorts[at] == :garbage or (sorts[at] == :written) == object.is_in(written)
+  }
+
+  claim planned_moves(sorts, written_start, heap.layout.size)
+    .separates(heap, written, written_start, page_size)
+
+  destinations_differ(sorts, written_start)
+}
+
 // True if each word of this sort below `end` is in its place in `space`, and has been mended.
 spec fn has_gathered(
   space: [Int],
