@@ -181,6 +181,10 @@ pub fn Heap.rehearse<E>(edit self, job: fn(edit Worker) fails E) fails E {
     member.private_stamp.owner == old @stamp.owner + old @worker_count + 1
   } except [job]
 
+  claim before Worker.start_rehearsal(member) {
+    member.memory() == (old self).memory() and (member.is_sound() or not (old self).is_sound())
+  } except [job]
+
   // The worker is lent the heap's own memory, which is taken back without a copy once it's gone.
   words = Frozen.of(@words.take())
   @worker_count += 1
@@ -257,6 +261,9 @@ pub fn Snapshot.fork(edit self) -> Worker {
   claim @worker_count == old @worker_count + 1 and identical(@image, old @image)
   claim result.private_stamp.owner == @image.stamp.owner + @worker_count
   claim result.shared_stamp == @image.stamp
+
+  // No earlier worker's writes show in it.
+  claim result.starts_from(@image)
 
   @worker_count += 1
   Worker.new(@image, @worker_count)

@@ -43,9 +43,35 @@ internal type Pages {
   claim every n, fault in @faults {
     fault.address < @shared.size and @table[fault.address >> @shift] == n + 1
   }
+  // Each place in `private_refs` is that of a real word.
+  claim every place: Int {
+    if @private_refs.has(place) {
+      0 <= place < @copies.size and address_at(place, @faults, @shift) < @shared.size
+    }
+  }
+
+// Undoes `place_in_copies`.
+spec fn address_at(place: Int, faults: [Fault], shift: PageShift) -> Int {
+  fault = faults.get(place >> shift) else return 0
+  ((fault.address >> shift) << shift) + (place & ((1 << shift) - 1))
+}
+
+// True if a collection would treat this word as a reference to a private object.
+internal spec fn Pages.has_private_ref(self, at: Int) -> Bool {
+  0 <= at < @shared.size and @is_copied(at >> @shift) and @private_refs.has(@place_in_copies(at))
+}
+
+// True if a rehearsal has noted just this object since `earlier`. Other workers note nothing.
+internal spec fn Pages.has_noted(self, earlier: Pages, object: Int) -> Bool {
+  before = earlier.written_objects else return @written_objects is none
+  @written_objects is some(after)
+    and every at: Int { after.has(at) == (before.has(at) or at == object) }
+}
 
 internal fn Pages.new(take shared: Frozen<List<Int>>, shift: PageShift) -> Pages {
-  claim result.faults.is_empty()
+  claim result.faults.is_empty() and result.written_objects is none
+  claim identical(result.shared, old shared) and result.shift == shift
+  claim every at in 0..result.shared.size { not result.has_private_ref(at) }
   claim every at in 0..result.shared.size { result.read(at) == (old shared)[at] }
 
   table = List.filled(shared.size.ceil_div(1 << shift), u32(0))
@@ -96,7 +122,8 @@ internal inline fn Pages.write(edit self, object: Size, address: Size, word: Int
   claim identical(@shared, old @shared) and @shift == old @shift
   claim @read(address) == word
   claim every at in 0..@shared.size { at == address or @read(at) == (old self).read(at) }
-  claim @has_copied_for(old self, object, address)
+  claim @has_copied_for(old self, object, address) and @has_noted(old self, object)
+  claim every at in 0..@shared.size { @has_private_ref(at) == (old self).has_private_ref(at) }
 
   if edit @written_objects is some(written) { written.add(object) }
   if @table[address >> @shift] == 0 { @copy_page(Fault { object, address }) }
@@ -109,7 +136,11 @@ internal inline fn Pages.write_ref(edit self, object: Size, address: Size, word:
   require address < @shared.size
   claim @read(address) == word
   claim every at in 0..@shared.size { at == address or @read(at) == (old self).read(at) }
-  claim @has_copied_for(old self, object, address)
+  claim @has_copied_for(old self, object, address) and @has_noted(old self, object)
+  claim every at in 0..@shared.size {
+    @has_private_ref(at)
+      == if at == address { word >= @shared.size } else { (old self).has_private_ref(at) }
+  }
 
   @write(object, address, word)
   place = @place_in_copies(address)

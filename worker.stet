@@ -4,7 +4,7 @@
 
 import bitset { BitSet }
 import ./collector { Collector }
-import ./memory { Memory, Object }
+import ./memory { Memory, Object, with_object }
 import ./objects { Field, Header, Problem, Ref, Stamp, append_object, no_object, word_bytes }
 import ./pages { Fault, PageShift, Pages }
 import ./report { CopyingWrite, Report, has_page }
@@ -36,6 +36,7 @@ pub unique type Worker {
   internal readonly pages: Pages,
   internal readonly shared_stamp: Stamp,
   private_words: List<Int> = [],
+  layout: ProofOnly<List<Object>>,
   internal readonly private_stamp: Stamp,
   roots: Map<Text, Size>,
   written_start: Size,
@@ -50,6 +51,10 @@ pub unique type Worker {
   claim every pub method except [collect] {
     @shared_stamp == old @shared_stamp and @private_stamp == old @private_stamp
   }
+  // It stays sound. The calls that store something say so themselves, as it depends on their Refs.
+  claim every pub method except [set_number, set_ref, set_root, collect] {
+    if (old self).is_sound() { @has_stayed_sound(old self) }
+  }
 
 // True of a Ref to a shared object, or to a private one that hasn't been through a collection.
 internal spec fn Worker.accepts(self, object: Ref?) -> Bool {
@@ -60,6 +65,53 @@ internal spec fn Worker.accepts(self, object: Ref?) -> Bool {
 // All of the worker's memory, by address.
 spec fn Worker.words(self) -> [Int] { @pages.words() + @private_words }
 
+internal spec fn Worker.memory(self) -> Memory { Memory { words: @words(), layout: @layout } }
+
+internal spec fn Worker.is_sound(self) -> Bool {
+  view = @memory()
+  base = @pages.shared.size
+  view.is_sound()
+    and view.has_roots(@roots)
+    // No object is partly shared, and no shared header has been written.
+    and (every at in 0..base { view.layout[at].end() <= base })
+    and (every at in 0..base {
+      if view.is_start(at) { view.words[at] == @pages.shared[at] }
+    })
+    // The page table knows exactly which shared words refer to private objects.
+    and (every at in 0..base {
+      @pages.has_private_ref(at) == (view.is_ref(at) and view.words[at] >= base)
+    })
+    // A rehearsal has noted only shared objects.
+    and if @pages.written_objects is some(noted) {
+      every at: Int {
+        if noted.has(at) { at < base and view.is_start(at) }
+      }
+    } else {
+      true
+    }
+}
+
+// False of a Ref that the worker could come to accept although it didn't hand it out for an object.
+// Only another heap whose random owner is very near this one's could make one.
+spec fn Worker.is_genuine(self, object: Ref?) -> Bool {
+  ref = object else return true
+  if @accepts(ref) {
+    @memory().is_start(ref.address)
+      and (ref.stamp == @shared_stamp) == (ref.address < @pages.shared.size)
+  } else {
+    ref.stamp.owner != @private_stamp.owner or ref.stamp.moves < @private_stamp.moves
+  }
+}
+
+// True if it's sound, its shared objects are where they were, and its Refs are still genuine.
+spec fn Worker.has_stayed_sound(self, earlier: Worker) -> Bool {
+  @is_sound()
+    and (every at in 0..@pages.shared.size { earlier.layout.get(at) == @layout[at] })
+    and every ref: Ref {
+      if earlier.is_genuine(ref) { @is_genuine(ref) }
+    }
+}
+
 // True if the worker differs from `earlier` by just this write to one of an object's words.
 spec fn Worker.has_written(self, earlier: Worker, object: Ref, offset: Int, word: Int) -> Bool {
   at = object.address + offset
@@ -68,9 +120,19 @@ spec fn Worker.has_written(self, earlier: Worker, object: Ref, offset: Int, word
     and identical(@roots, earlier.roots)
     and if at < @pages.shared.size {
       @pages.has_copied_for(earlier.pages, object.address, at)
+        and @pages.has_noted(earlier.pages, object.address)
     } else {
       identical(@pages, earlier.pages)
     }
+}
+
+// True if it reads just what the image has, and has copied nothing.
+internal spec fn Worker.starts_from(self, image: Image) -> Bool {
+  @memory() == image.memory()
+    and identical(@roots, image.roots)
+    and @pages.shift == image.shift
+    and @pages.faults.is_empty()
+    and (@is_sound() or not image.is_sound())
 }
 
 // Each worker of one heap needs a different number.
@@ -78,10 +140,12 @@ internal fn Worker.new(image: Image, number: Size) -> Worker {
   require number > 0
   claim result.shared_stamp == image.stamp
   claim result.private_stamp.owner == image.stamp.owner + number
+  claim result.starts_from(image)
 
   Worker {
     pages: Pages.new(image.words, image.shift),
     shared_stamp: image.stamp,
+    layout: image.layout,
     private_stamp: Stamp { owner: image.stamp.owner + u64(number), moves: 0 },
     roots: image.roots,
     written_start: image.written_start,
@@ -101,9 +165,12 @@ internal fn Worker.end_rehearsal(take self, heap: Stamp) -> BitSet {
 // Adds a private object with this many references, all empty, and this many numbers, all 0.
 pub fn Worker.allocate(edit self, refs: Int = 0, numbers: Int = 0) -> Ref fails Problem {
   claim if succeeds { result.stamp == @private_stamp } else { identical(self, old self) }
+  claim (old self).words().is_prefix_of(@words()) and identical(@roots, old @roots)
+  claim if succeeds and (old self).is_sound() { @is_genuine(result) }
 
   // Kinds are only for reports, which never name a private object.
   header = Header.checked(0, refs, numbers)
+  @layout = proof_only(with_object(@layout, header))
   start = append_object(edit @private_words, header)
   Ref { address: @shared_size() + start, stamp: @private_stamp }
 }
@@ -138,6 +205,7 @@ pub fn Worker.set_number(edit self, object: Ref, index: Int, value: Int) fails P
   }
 
   claim if succeeds { @number(object, index) == value }
+  claim if (old self).is_sound() and (old self).is_genuine(object) { @has_stayed_sound(old self) }
 
   at = @address_of_field(object, :number(index))
   shared_size = @shared_size()
@@ -155,6 +223,10 @@ pub fn Worker.ref(self, object: Ref, index: Int) -> Ref? fails Problem {
     (result?.address else no_object) == @words()[object.address + 1 + index]
   }
 
+  claim if succeeds and @is_sound() and @is_genuine(object) {
+    @accepts(result) and @is_genuine(result)
+  }
+
   word = @read(@address_of_field(object, :ref(index)))
   if word == no_object { none } else { @ref_to(word) }
 }
@@ -169,6 +241,11 @@ pub fn Worker.set_ref(edit self, object: Ref, index: Int, target: Ref?) fails Pr
   }
 
   claim if succeeds { @ref(object, index)?.address == target?.address }
+  claim if (old self).is_sound()
+      and (old self).is_genuine(object)
+      and (old self).is_genuine(target) {
+    @has_stayed_sound(old self)
+  }
 
   at = @address_of_field(object, :ref(index))
   word = if target is some(ref) { @address_of(ref) } else { no_object }
@@ -180,12 +257,19 @@ pub fn Worker.set_ref(edit self, object: Ref, index: Int, target: Ref?) fails Pr
   }
 }
 
-pub fn Worker.root(self, name: Str) -> Ref? { @ref_to(try @roots.get(name)) }
+pub fn Worker.root(self, name: Str) -> Ref? {
+  claim result?.address == @roots.get(name)
+  claim if @is_sound() { @accepts(result) and @is_genuine(result) }
+
+  @ref_to(try @roots.get(name))
+}
 
 // Changes a root for this worker alone, without copying a page. Passing none removes the root.
 pub fn Worker.set_root(edit self, name: Str, target: Ref?) fails Problem {
   claim succeeds == @accepts(target)
   claim if fails { identical(self, old self) }
+  claim @words() == (old self).words()
+  claim if (old self).is_sound() and (old self).is_genuine(target) { @has_stayed_sound(old self) }
 
   if target is some(ref) { @roots[name] = @address_of(ref) } else { _ = @roots.swap_remove(name) }
 }
