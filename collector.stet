@@ -4,18 +4,50 @@
 // It's given no way to reach a shared object. Those are never traced, marked or moved, and a
 // reference to one is passed over by comparing its address.
 
-import ./objects { Header }
+part proofs/collecting
+
+import ./memory { Memory, Object }
+import ./moves { Moves }
+import ./objects { Header, no_object }
 
 // A collection that's under way. Both spaces start at the address `base`. Once an object has been
 // copied, its old header holds the complement of its new address, which is negative.
-internal type Collector { base: Size, from: List<Int>, to: List<Int> = [] }
+internal type Collector {
+  internal readonly base: Size,
+  from: List<Int>,
+  internal readonly to: List<Int> = [],
+  // All of the worker's memory as it was, and where each word has gone so far.
+  internal readonly before: ProofOnly<Memory>,
+  internal readonly moves: ProofOnly<Moves>,
+}
 
-internal fn Collector.new(base: Size, take private_words: List<Int>) -> Collector {
-  Collector { base, from: private_words }
+internal fn Collector.new(
+  base: Size,
+  take private_words: List<Int>,
+  before: ProofOnly<Memory>,
+) -> Collector {
+  proved require base <= before.words.size and before.words[base..] == private_words
+  claim result.base == base and result.before == before
+  claim if before.is_sound() and every at in 0..base { before.layout[at].end() <= base } {
+    result.is_under_way(0)
+  }
+
+  Collector {
+    base,
+    from: private_words,
+    before,
+    moves: proof_only(first_moves(base, before.words.size)),
+  }
 }
 
 // Keeps the object that a stored reference leads to, and returns what to store from now on.
 internal inline fn Collector.keep(edit self, word: Int) -> Int {
+  claim every scanned: Int {
+    if (old self).is_under_way(scanned) and (word == no_object or @before.is_start(word)) {
+      @is_under_way(scanned) and @follows(old self) and @moves.of(word) == result
+    }
+  }
+
   if word < @base { return word }  // It's shared, or empty.
 
   start = word - @base
@@ -23,24 +55,43 @@ internal inline fn Collector.keep(edit self, word: Int) -> Int {
   if first_word < 0 { return ~first_word }
 
   address = @base + @to.size
-  @to.extend(@from[start..start + Header.of_word(first_word).size()])
+  size = Header.of_word(first_word).size()
+  @to.extend(@from[start..start + size])
+  @moves = proof_only(with_kept(@moves, word, word + size))
   @from[start] = ~address
   address
 }
 
-// Keeps all that the kept objects reach, and returns the new space. The space is its own queue, so
-// a long chain needs no stack.
-internal fn Collector.finish(take self) -> List<Int> {
+// Keeps all that the kept objects reach. The new space is its own queue, so a long chain needs no
+// stack.
+internal fn Collector.keep_reachable(edit self) {
+  spec is_sound = (old self).is_under_way(0)
+  claim if is_sound { @is_under_way(@to.size) and @follows(old self) }
+
   var start = 0
   while start < @to.size {
+    invariant if is_sound {
+      @is_under_way(start) and @follows(old self) and @is_between_objects(start)
+    }
+
     header = Header.of_word(@to[start])
+    spec object = Object { start: @base + start, header }
+    prove if is_sound { @has_copy(object) } by {
+      if is_sound { next_object(self, start) }
+    }
+
     for at in start + 1..start + 1 + header.refs {
+      invariant if is_sound {
+        @is_under_way(at) and @follows(old self) and @has_copy(object)
+      }
+
       word = @keep(@to[at])
       @to[at] = word
     }
 
     start += header.size()
   }
-
-  @to
 }
+
+// Returns the new space.
+internal fn Collector.finish(take self) -> List<Int> { @to }

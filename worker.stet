@@ -286,9 +286,11 @@ pub fn Worker.collect(edit self) -> ignorable Collection {
   claim @private_stamp.owner == old @private_stamp.owner
 
   bytes_before = @private_bytes()
-  var collector = Collector.new(@shared_size(), @private_words.take())
+  spec before = @memory()
+  var collector = Collector.new(@shared_size(), @private_words.take(), proof_only(before))
   for _, edit address in @roots { address = collector.keep(address) }
   @pages.update_private_refs(word => collector.keep(word))
+  collector.keep_reachable()
   @private_words = collector.finish()
   @private_stamp.moves += 1
 
