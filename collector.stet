@@ -6,6 +6,7 @@
 
 part proofs/collecting
 
+import bitset { BitSet }
 import ./memory { Memory, Object }
 import ./moves { Moves }
 import ./objects { Header, no_object }
@@ -40,8 +41,57 @@ internal fn Collector.new(
   }
 }
 
+// Keeps the objects that the roots name, and mends the roots.
+internal fn Collector.keep_roots(edit self, edit roots: Map<Text, Size>) {
+  spec is_sound = (old self).is_under_way(0) and (old @before).has_roots(old roots)
+  claim if is_sound {
+    @is_under_way(0) and @follows(old self) and @moves.carries(old roots, roots)
+  }
+
+  for _, edit address in roots {
+    invariant if is_sound { @is_under_way(0) and @follows(old self) }
+    invariant every name, _ in roots { (old roots).has(name) }
+    invariant if is_sound {
+      every name, root in old roots {
+        roots.get(name) is some(new)
+          and if _rest.has(name) { new == root } else { @moves.of(root) == new }
+      }
+    }
+
+    address = @keep(address)
+  }
+}
+
+// Keeps the objects that the words in these places refer to, and mends those words.
+internal fn Collector.keep_each(edit self, edit words: [Int], places: BitSet) {
+  spec is_sound = (old self).is_under_way(0) and every place, word in old words {
+    if places.has(place) { (old @before).is_start(word) }
+  }
+
+  claim every place, word in old words { places.has(place) or words[place] == word }
+  claim if is_sound {
+    @is_under_way(0) and @follows(old self) and every place, word in old words {
+      if places.has(place) { @moves.of(word) == words[place] }
+    }
+  }
+
+  for place in places.iter() {
+    invariant every at, word in old words {
+      (places.has(at) and not _rest.has(at)) or words[at] == word
+    }
+
+    invariant if is_sound {
+      @is_under_way(0) and @follows(old self) and every at, word in old words {
+        if places.has(at) and not _rest.has(at) { @moves.of(word) == words[at] }
+      }
+    }
+
+    words[place] = @keep(words[place])
+  }
+}
+
 // Keeps the object that a stored reference leads to, and returns what to store from now on.
-internal inline fn Collector.keep(edit self, word: Int) -> Int {
+inline fn Collector.keep(edit self, word: Int) -> Int {
   claim every scanned: Int {
     if (old self).is_under_way(scanned) and (word == no_object or @before.is_start(word)) {
       @is_under_way(scanned) and @follows(old self) and @moves.of(word) == result

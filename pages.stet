@@ -1,6 +1,7 @@
 // One worker's view of the shared memory: a simulated page table, with copy-on-write.
 
 import bitset { BitSet }
+import ./collector { Collector }
 import ./objects { word_bytes }
 
 // In bytes, from a cache line up to the largest page that common hardware has.
@@ -147,10 +148,33 @@ internal inline fn Pages.write_ref(edit self, object: Size, address: Size, word:
   if word >= @shared.size { @private_refs.add(place) } else { @private_refs.remove(place) }
 }
 
-// Replaces each reference to a private object. Only a write can have stored one, so they're all on
-// pages that have been copied already, and no other page is looked at.
-internal fn Pages.update_private_refs(edit self, updated: fn(Int) -> Int) {
-  for place in @private_refs.iter() { @copies[place] = updated(@copies[place]) }
+// Keeps each private object that a shared one refers to. Only a write can have stored such a
+// reference, so they're all on pages that have been copied already, and no other page is looked at.
+internal fn Pages.keep_private_refs(edit self, edit collector: Collector) {
+  claim identical(@shared, old @shared) and @shift == old @shift and @faults == old @faults
+  claim identical(@written_objects, old @written_objects)
+  claim every page: Int { @is_copied(page) == (old self).is_copied(page) }
+  claim every at in 0..@shared.size { @has_private_ref(at) == (old self).has_private_ref(at) }
+  claim every at in 0..@shared.size {
+    @has_private_ref(at) or @words()[at] == (old self).words()[at]
+  }
+
+  claim if (old collector).is_under_way(0) and every at, word in (old self).words() {
+    if @has_private_ref(at) { (old collector).before.is_start(word) }
+  } {
+    collector.is_under_way(0)
+      and collector.follows(old collector)
+      and every at, word in (old self).words() {
+        if @has_private_ref(at) { collector.moves.of(word) == @words()[at] }
+      }
+  }
+
+  prove every place: Int {
+    at = address_at(place, @faults, @shift)
+    if @private_refs.has(place) { @has_private_ref(at) and @words()[at] == @copies[place] }
+  }
+
+  collector.keep_each(edit @copies, @private_refs)
 }
 
 fn Pages.copy_page(edit self, fault: Fault) {

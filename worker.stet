@@ -5,6 +5,7 @@
 import bitset { BitSet }
 import ./collector { Collector }
 import ./memory { Memory, Object, with_object }
+import ./moves { Moves, moving_keeps_sound }
 import ./objects { Field, Header, Problem, Ref, Stamp, append_object, no_object, word_bytes }
 import ./pages { Fault, PageShift, Pages }
 import ./report { CopyingWrite, Report, has_page }
@@ -52,7 +53,7 @@ pub unique type Worker {
     @shared_stamp == old @shared_stamp and @private_stamp == old @private_stamp
   }
   // It stays sound. The calls that store something say so themselves, as it depends on their Refs.
-  claim every pub method except [set_number, set_ref, set_root, collect] {
+  claim every pub method except [set_number, set_ref, set_root] {
     if (old self).is_sound() { @has_stayed_sound(old self) }
   }
 
@@ -285,14 +286,36 @@ pub fn Worker.collect(edit self) -> ignorable Collection {
   claim @private_stamp.moves > old @private_stamp.moves and @shared_stamp == old @shared_stamp
   claim @private_stamp.owner == old @private_stamp.owner
 
+  // All that a root or a shared object leads to is kept as it was, and no shared object moves.
+  claim if (old self).is_sound() {
+    any moves: Moves {
+      moves.turns((old self).memory(), @memory())
+        and moves.carries(old @roots, @roots)
+        and every at in 0..@pages.shared.size { moves.of(at) == at }
+    }
+  }
+
   bytes_before = @private_bytes()
   spec before = @memory()
   var collector = Collector.new(@shared_size(), @private_words.take(), proof_only(before))
-  for _, edit address in @roots { address = collector.keep(address) }
-  @pages.update_private_refs(word => collector.keep(word))
+  collector.keep_roots(edit @roots)
+  @pages.keep_private_refs(edit collector)
   collector.keep_reachable()
+  spec made: Moves = collector.moves
+  @layout = proof_only(made.new_layout(@layout))
   @private_words = collector.finish()
   @private_stamp.moves += 1
+
+  proof if (old self).is_sound() {
+    prove every at in 0..@pages.shared.size {
+      made.from[at] == at and made.mended(before, at) == @words()[at]
+    }
+
+    prove made.turns(before, @memory())
+    prove made.carries(old @roots, @roots)
+    moving_keeps_sound(before, @memory(), made)
+    prove @is_sound()
+  }
 
   Collection {
     pages_scanned: @pages_copied(),
