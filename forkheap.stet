@@ -4,7 +4,7 @@ pub module
 
 import bitset { BitSet }
 import ./compactor
-import ./memory { Memory, Object, with_object }
+import ./memory { Memory, Object, has_set_root, with_object }
 import ./moves { Moves }
 import ./objects { Header, KindNumber, Stamp, append_object, no_object, word_bytes }
 import ./pages { page_shift }
@@ -41,6 +41,8 @@ pub unique type Heap {
   worker_count: Size = 0,
 }
   claim every pub method { @stamp == old @stamp and @worker_count >= old @worker_count }
+  // Only a rehearsal makes an object written.
+  claim every pub method except [rehearse] { identical(@written, old @written) }
   // It stays sound, and its Refs stay genuine.
   claim every pub method except [set_number, set_ref, set_root, rehearse] {
     if (old self).is_sound() { @is_sound() }
@@ -97,18 +99,27 @@ pub fn Heap.allocate(edit self, kind: Kind, refs: Int = 0, numbers: Int = 0) -> 
 
 pub fn Heap.ref_count(self, object: Ref) -> Size fails Problem {
   claim succeeds == @accepts(object)
+  claim if succeeds and @is_sound() and @is_genuine(object) {
+    result == @layout[object.address].header.refs
+  }
 
   @header_of(object).refs
 }
 
 pub fn Heap.number_count(self, object: Ref) -> Size fails Problem {
   claim succeeds == @accepts(object)
+  claim if succeeds and @is_sound() and @is_genuine(object) {
+    result == @layout[object.address].header.numbers
+  }
 
   @header_of(object).numbers
 }
 
 pub fn Heap.number(self, object: Ref, index: Int) -> Int fails Problem {
   claim succeeds == (@accepts(object) and 0 <= index < @number_count(object))
+  claim if succeeds {
+    result == @words[object.address + 1 + @ref_count(object) + index]
+  }
 
   @words[@address_of_field(object, :number(index))]
 }
@@ -116,6 +127,11 @@ pub fn Heap.number(self, object: Ref, index: Int) -> Int fails Problem {
 pub fn Heap.set_number(edit self, object: Ref, index: Int, value: Int) fails Problem {
   claim succeeds == (@accepts(object) and 0 <= index < (old self).number_count(object))
   claim if fails { identical(self, old self) }
+  claim if succeeds {
+    @words
+      == (old @words).with_item_at(object.address + 1 + (old self).ref_count(object) + index, value)
+  }
+
   claim if (old self).is_sound() and @is_genuine(object) { @is_sound() }
 
   at = @address_of_field(object, :number(index))
@@ -125,6 +141,10 @@ pub fn Heap.set_number(edit self, object: Ref, index: Int, value: Int) fails Pro
 // Returns none if the field is empty.
 pub fn Heap.ref(self, object: Ref, index: Int) -> Ref? fails Problem {
   claim succeeds == (@accepts(object) and 0 <= index < @ref_count(object))
+  claim if succeeds {
+    (result?.address else no_object) == @words[object.address + 1 + index]
+  }
+
   claim if succeeds and @is_sound() and @is_genuine(object) { @is_genuine(result) }
 
   word = @words[@address_of_field(object, :ref(index))]
@@ -135,6 +155,10 @@ pub fn Heap.set_ref(edit self, object: Ref, index: Int, target: Ref?) fails Prob
   claim succeeds
     == (@accepts(object) and 0 <= index < (old self).ref_count(object) and @accepts(target))
   claim if fails { identical(self, old self) }
+  claim if succeeds {
+    @words == (old @words).with_item_at(object.address + 1 + index, target?.address else no_object)
+  }
+
   claim if (old self).is_sound() and @is_genuine(object) and @is_genuine(target) { @is_sound() }
 
   at = @address_of_field(object, :ref(index))
@@ -142,6 +166,7 @@ pub fn Heap.set_ref(edit self, object: Ref, index: Int, target: Ref?) fails Prob
 }
 
 pub fn Heap.root(self, name: Str) -> Ref? {
+  claim result?.address == @roots.get(name)
   claim if @is_sound() { @is_genuine(result) }
 
   @ref_to(try @roots.get(name))
@@ -150,6 +175,7 @@ pub fn Heap.root(self, name: Str) -> Ref? {
 // Names an object, so that it's kept and workers can find it. Passing none removes the root.
 pub fn Heap.set_root(edit self, name: Str, target: Ref?) fails Problem {
   claim succeeds == @accepts(target)
+  claim if succeeds { has_set_root(@roots, old @roots, name, target) }
   claim if fails { identical(self, old self) }
   claim if (old self).is_sound() and @is_genuine(target) { @is_sound() }
 
@@ -207,6 +233,8 @@ pub fn Heap.arrange(take self) -> Snapshot {
   claim result.image.stamp.owner == old @stamp.owner and result.image.stamp.moves > old @stamp.moves
   claim result.worker_count == old @worker_count
 
+  claim word_bytes << result.image.shift == old @page_size
+
   // All that the roots reach is kept as it was, and no written object shares a page with a quiet
   // one.
   claim if (old self).is_sound() {
@@ -248,6 +276,11 @@ fn Heap.header_of(self, object: Ref) -> Header fails Problem {
 }
 
 inline fn Heap.address_of_field(self, object: Ref, field: Field) -> Size fails Problem {
+  // It's never a header, or a word of some other object.
+  claim if succeeds and @is_sound() and @is_genuine(object) {
+    result != object.address and @layout[result].start == object.address
+  }
+
   offset = @header_of(object).offset_of(field)
   object.address + offset
 }
@@ -308,6 +341,10 @@ pub data PageSpan { first: Size, last: Size }
 // Says where a shared object lies, given a Ref from any of this snapshot's workers.
 pub fn Snapshot.pages_of(self, object: Ref) -> PageSpan fails Problem {
   claim succeeds == (object.stamp == @image.stamp)
+  claim if succeeds and @image.is_sound() and @image.memory().is_start(object.address) {
+    result.first == object.address >> @image.shift
+      and result.last == (@image.layout[object.address].end() - 1) >> @image.shift
+  }
 
   start = object.address_under(@image.stamp)
   end = start + Header.of_word(@image.words[start]).size()

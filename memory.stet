@@ -1,7 +1,7 @@
 // What the claims mean by memory that's sound. Nothing here is compiled.
 
 import bitset { BitSet }
-import ./objects { Header, no_object }
+import ./objects { Header, Ref, no_object }
 
 internal spec data Object { start: Int, header: Header }
 
@@ -47,6 +47,17 @@ internal spec fn is_tiled(layout: [Object]) -> Bool {
 
 internal spec fn Memory.has_roots(self, roots: Map<Text, Size>) -> Bool {
   every _, root in roots { @is_start(root) }
+}
+
+// True if this root now names the target, and the others are as they were.
+internal spec fn has_set_root(
+  roots: Map<Text, Size>,
+  earlier: Map<Text, Size>,
+  name: Str,
+  target: Ref?,
+) -> Bool {
+  roots.get(name) == target?.address
+    and every other: Text { other == name or roots.get(other) == earlier.get(other) }
 }
 
 internal spec fn Memory.has_starts(self, addresses: BitSet) -> Bool {

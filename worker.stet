@@ -4,7 +4,7 @@
 
 import bitset { BitSet }
 import ./collector { Collector }
-import ./memory { Memory, Object, with_object }
+import ./memory { Memory, Object, has_set_root, with_object }
 import ./moves { Moves, moving_keeps_sound }
 import ./objects { Field, Header, Problem, Ref, Stamp, append_object, no_object, word_bytes }
 import ./pages { Fault, PageShift, Pages }
@@ -46,8 +46,11 @@ pub unique type Worker {
   claim @private_stamp.owner != @shared_stamp.owner
   // Nothing that a worker does changes the memory that the others read.
   claim every pub method { identical(@pages.shared, old @pages.shared) }
-  // Only a write to a field copies a page.
+  // Only a write to a field copies a page, or is noted in a rehearsal.
   claim every pub method except [set_number, set_ref] { @pages.faults == old @pages.faults }
+  claim every pub method except [set_number, set_ref, start_rehearsal] {
+    identical(@pages.written_objects, old @pages.written_objects)
+  }
   // Only a collection changes which Refs it accepts.
   claim every pub method except [collect] {
     @shared_stamp == old @shared_stamp and @private_stamp == old @private_stamp
@@ -131,6 +134,7 @@ spec fn Worker.has_written(self, earlier: Worker, object: Ref, offset: Int, word
 internal spec fn Worker.starts_from(self, image: Image) -> Bool {
   @memory() == image.memory()
     and identical(@roots, image.roots)
+    and @written_start == image.written_start
     and @pages.shift == image.shift
     and @pages.faults.is_empty()
     and (@is_sound() or not image.is_sound())
@@ -155,10 +159,16 @@ internal fn Worker.new(image: Image, number: Size) -> Worker {
 }
 
 // Makes the worker note which shared objects it writes.
-internal fn Worker.start_rehearsal(edit self) { @pages.written_objects = BitSet.new() }
+internal fn Worker.start_rehearsal(edit self) {
+  claim @pages.written_objects is some(noted) and every at: Int { not noted.has(at) }
+
+  @pages.written_objects = BitSet.new()
+}
 
 // Returns the addresses of those objects.
 internal fn Worker.end_rehearsal(take self, heap: Stamp) -> BitSet {
+  claim old @pages.written_objects is some(noted) and identical(result, noted)
+
   if @shared_stamp != heap { panic("a rehearsal's job must not replace its worker") }
   @pages.written_objects.take() else panic("only a rehearsal's worker has its heap's stamp")
 }
@@ -178,12 +188,18 @@ pub fn Worker.allocate(edit self, refs: Int = 0, numbers: Int = 0) -> Ref fails 
 
 pub fn Worker.ref_count(self, object: Ref) -> Size fails Problem {
   claim succeeds == @accepts(object)
+  claim if succeeds and @is_sound() and @is_genuine(object) {
+    result == @layout[object.address].header.refs
+  }
 
   @header_of(object).refs
 }
 
 pub fn Worker.number_count(self, object: Ref) -> Size fails Problem {
   claim succeeds == @accepts(object)
+  claim if succeeds and @is_sound() and @is_genuine(object) {
+    result == @layout[object.address].header.numbers
+  }
 
   @header_of(object).numbers
 }
@@ -268,6 +284,7 @@ pub fn Worker.root(self, name: Str) -> Ref? {
 // Changes a root for this worker alone, without copying a page. Passing none removes the root.
 pub fn Worker.set_root(edit self, name: Str, target: Ref?) fails Problem {
   claim succeeds == @accepts(target)
+  claim if succeeds { has_set_root(@roots, old @roots, name, target) }
   claim if fails { identical(self, old self) }
   claim @words() == (old self).words()
   claim if (old self).is_sound() and (old self).is_genuine(target) { @has_stayed_sound(old self) }
@@ -373,6 +390,7 @@ spec fn Worker.names(self, write: CopyingWrite, fault: Fault) -> Bool {
   write.page == fault.address >> @pages.shift
     and write.object.address == fault.object
     and fault.object + offset == fault.address
+    and write.was_rehearsed == (fault.object >= @written_start)
 }
 
 fn Worker.shared_size(self) -> Size { @pages.shared.size }
@@ -403,6 +421,11 @@ inline fn Worker.header_of(self, object: Ref) -> Header fails Problem {
 }
 
 inline fn Worker.address_of_field(self, object: Ref, field: Field) -> Size fails Problem {
+  // It's never a header, or a word of some other object.
+  claim if succeeds and @is_sound() and @is_genuine(object) {
+    result != object.address and @layout[result].start == object.address
+  }
+
   offset = @header_of(object).offset_of(field)
   object.address + offset
 }
