@@ -101,7 +101,6 @@ internal fn compact(
   spec planned = planned_moves(sorts_of(blocks), written_start, loaded_size)
   layout = proof_only(planned.new_layout(layout))
   proof if is_sound {
-    prove is_marking(sorts_of(blocks), heap, [], [])
     prove planned.turns(heap, Memory { words, layout })
     prove planned.carries(old roots, roots)
     moving_keeps_sound(heap, Memory { words, layout }, planned)
@@ -130,7 +129,6 @@ fn mark_reachable(
 
   var stack = List<Unvisited>()
   for _, root in roots {
-    invariant has_more_marked(sorts_of(blocks), sorts_of(old blocks))
     invariant every name, each in roots { _rest.has(name) or is_marked(sorts_of(blocks), each) }
     invariant if is_sound { is_marking(sorts_of(blocks), heap, stack, []) }
 
@@ -263,16 +261,11 @@ fn plan_moves(edit blocks: [Block], shift: PageShift) -> Size {
         new_address(blocks, a) >> shift < new_address(blocks, b) >> shift
       }
     }
-  } by {
-    destinations_differ(sorts, result)
   }
 
   var quiet_to = 0, has_written = false
   for at, edit block in blocks {
     invariant has_written or every earlier in blocks[..at] { earlier.written == 0 }
-    invariant every n, each in blocks {
-      each.live == (old blocks)[n].live and each.written == (old blocks)[n].written
-    }
 
     invariant quiet_to == count_before(sorts, :quiet, 64 * at)
     invariant every n in 0..at { blocks[n].quiet_to == count_before(sorts, :quiet, 64 * n) }
@@ -327,7 +320,6 @@ fn move_objects(
   var written_words = List<Int>()
   var from = 0, to = 0
   while from < words.size {
-    invariant words.size == heap.words.size
     invariant if is_sound {
       (heap.is_start(from) or from == words.size)
         and to == count_before(sorts, :quiet, from)
@@ -367,6 +359,7 @@ fn move_objects(
     from += size
   }
 
+  // The last block may reach past the heap, but has no live words there.
   proof if is_sound and from < sorts.size {
     count_over_run(sorts, :quiet, from, sorts.size)
     count_over_run(sorts, :written, from, sorts.size)

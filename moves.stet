@@ -129,12 +129,9 @@ proof fn arrives_whole(before: Memory, moves: Moves, new: Int, other: Int) {
 
   if moves.from[new] is some(at) {
     object = before.layout[at]
-    prove moves.to[object.start] == layout[new].start
     prove before.layout[object.end() - 1] == object
-    prove moves.to[object.end() - 1] == layout[new].end() - 1
     if layout[new].start <= other < layout[new].end() {
       prove before.layout[at + other - new] == object
-      prove moves.to[at + other - new] == other
     }
   }
 }

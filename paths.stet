@@ -23,10 +23,6 @@ internal proof fn every_path_reads_the_same(
   claim header_at(after.words, new_end) == header_at(before.words, end)
   claim every index: Int {
     number_at(after.words, new_end, index) == number_at(before.words, end, index)
-  } by {
-    if header_at(before.words, end) is some(header) {
-      field_moves(before, after, moves, end, new_end, 1 + header.refs + index)
-    }
   }
 
   moving_keeps_sound(before, after, moves)

@@ -323,6 +323,8 @@ pub fn Worker.collect(edit self) -> ignorable Collection {
   @private_words = collector.finish()
   @private_stamp.moves += 1
 
+  // The shared words stayed where they were and were mended, so the moves explain all of the
+  // memory.
   proof if (old self).is_sound() {
     prove every at in 0..@pages.shared.size {
       made.from[at] == at and made.mended(before, at) == @words()[at]

@@ -115,8 +115,6 @@ proof fn next_object(collector: Collector, at: Int) {
         and collector.moves.to[start - 1] == new - 1
     }
 
-    prove object.start == start
-    prove collector.moves.to[object.end() - 1] == new + object.end() - 1 - start
     prove every other in new..new + object.end() - start {
       collector.moves.to[start + other - new] == other
     }

@@ -76,8 +76,6 @@ proof fn plan_fits(sorts: [Sort], written_start: Int, heap: Memory) {
   prove every at, object in heap.layout {
     destination(sorts, written_start, at)
       == destination(sorts, written_start, object.start) + at - object.start
-  } by {
-    count_over_run(sorts, sorts[at], object.start, at)
   }
 }
 
@@ -100,8 +98,6 @@ proof fn plan_separates(
 
   claim planned_moves(sorts, written_start, heap.layout.size)
     .separates(heap, written, written_start, page_size)
-
-  destinations_differ(sorts, written_start)
 }
 
 // True if each word of this sort below `end` is in its place in `space`, and has been mended.

@@ -41,6 +41,8 @@ proof fn count_grows(sorts: [Sort], sort: Sort, at: Int, later: Int) {
 
 proof fn destinations_differ(sorts: [Sort], written_start: Int) {
   require written_start >= count_before(sorts, :quiet, sorts.size)
+
+  // A quiet word has fewer quiet words before it than there are in all.
   claim every at, sort in sorts {
     if sort != :garbage {
       (destination(sorts, written_start, at) >= written_start) == (sort == :written)
@@ -49,6 +51,7 @@ proof fn destinations_differ(sorts: [Sort], written_start: Int) {
     count_grows(sorts, :quiet, at, sorts.size)
   }
 
+  // Of two words of one sort, the later one counts the earlier.
   claim every a in 0..sorts.size {
     every b in 0..a {
       if sorts[a] != :garbage and sorts[b] != :garbage {
