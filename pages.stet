@@ -51,7 +51,14 @@ internal type Pages {
     }
   }
 
-// Undoes `place_in_copies`.
+// Where a word of a copied page is in `copies`.
+spec fn Pages.place_of(self, at: Int) -> Int {
+  require 0 <= at < @shared.size
+
+  ((Int(@table[at >> @shift]) - 1) << @shift) + (at & ((1 << @shift) - 1))
+}
+
+// Undoes `place_of`.
 spec fn address_at(place: Int, faults: [Fault], shift: PageShift) -> Int {
   fault = faults.get(place >> shift) else return 0
   ((fault.address >> shift) << shift) + (place & ((1 << shift) - 1))
@@ -59,7 +66,7 @@ spec fn address_at(place: Int, faults: [Fault], shift: PageShift) -> Int {
 
 // True if a collection would treat this word as a reference to a private object.
 internal spec fn Pages.has_private_ref(self, at: Int) -> Bool {
-  0 <= at < @shared.size and @is_copied(at >> @shift) and @private_refs.has(@place_in_copies(at))
+  0 <= at < @shared.size and @is_copied(at >> @shift) and @private_refs.has(@place_of(at))
 }
 
 // True if a rehearsal has noted just this object since `earlier`. Other workers note nothing.
@@ -90,7 +97,8 @@ internal spec fn Pages.words(self) -> [Int] {
   claim result.size == @shared.size
   claim every at in 0..@shared.size { result[at] == @read(at) }
 
-  range_list(0, @shared.size).map(at => @read(at))
+  range_list(0, @shared.size)
+    .map(at => if @is_copied(at >> @shift) { @copies[@place_of(at)] } else { @shared[at] })
 }
 
 // True if all that's been copied since `earlier` is what this write calls for: its own page, unless

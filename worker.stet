@@ -433,5 +433,7 @@ inline fn Worker.address_of_field(self, object: Ref, field: Field) -> Size fails
 }
 
 inline fn Worker.read(self, at: Size) -> Int {
+  claim at < @words().size and result == @words()[at]
+
   if at < @shared_size() { @pages.read(at) } else { @private_words[at - @shared_size()] }
 }
