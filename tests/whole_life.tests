@@ -41,11 +41,16 @@ fn Pair.pick(self, choice: u8) -> Int? {
 
 fn Pair.ref_of(self, id: Int?) -> Ref? { @refs[try id] }
 
+// Most objects are small, so that steps often write the same field.
+fn field_count(choice: u8) -> Size {
+  if choice < 245 { choice % 4 } else { choice - 185 }
+}
+
 fn Pair.take_step(edit self, step: Step) {
   match step {
     :allocate(refs, numbers) => {
-      id = @model.allocate(refs % 4, numbers % 4)
-      @refs[id] = @worker.allocate(refs % 4, numbers % 4)
+      id = @model.allocate(field_count(refs), field_count(numbers))
+      @refs[id] = @worker.allocate(field_count(refs), field_count(numbers))
     }
     :set_number(object, field, value) => {
       id = @pick(object) else return
