@@ -82,20 +82,45 @@ Each worker copies 3,065 pages, against 392,235 without arranging. Arranging wor
 peaks at 5.6 GiB, in the rehearsal, which copies pages as an unarranged worker would.
 
 ## What's proved
-These are about calls that return.
-- Collecting never copies a shared page. Nor does any other call on a worker, apart from `set_number`
-  and `set_ref`, which copy at most one, and change nothing if they're refused.
-- No call on a worker changes the memory that the workers share.
-- In the page table, a write is read back and changes no other word. It copies its own page if that
-  was shared, and no other, and is recorded as the cause.
-- A field's offset is inside its object, and differs from the header's and every other field's.
-- The plan for arranging puts all quiet words below a page boundary, and all written words above it.
-  Marking which words those are, and moving them as planned, is only tested.
+- **Collecting** never copies a shared page. It keeps every private object that a root or a shared
+  object leads to, and every chain of references from those reads the same numbers afterward. In a
+  copied page it changes only the references to private objects.
+- **Arranging** keeps every root, and every chain of references from one ends at an object with the
+  same kind, counts and numbers. No two objects overlap.
+- **Objects written in rehearsal share no page with quiet ones.** A rehearsal's worker notes just the
+  shared objects that it writes, those notes add up even if the job fails, and arranging goes by them.
+- **No call on a worker changes the memory that the workers share,** and a new worker reads exactly
+  what the snapshot has.
+- **A write** changes its own field and no other word. It copies that field's page if the page was still
+  shared, and no other, so a write to a private object copies none. No other call copies a page.
+- **A report** has the right counts of pages shared and copied, for a worker or a team. A worker's
+  report names the page, the object and the field of the write that caused each copy.
+- **A Ref** is refused exactly when it's stale or another's, and a refused write changes nothing. No
+  two rehearsals or workers of a heap accept each other's private Refs. A Ref that's accepted reaches
+  only its own object's fields.
+
+memory.stet defines a *sound* heap or worker, moves.stet what it means to move objects unharmed, and
+paths.stet shows that such a move leaves every chain of references reading the same.
+
+### Where the proofs stop
+- They're about calls that return. Nothing proves that a call ends, or that it doesn't panic.
+- Each is about one call. What's kept, which pages objects get, and what a Ref reaches are proved of a
+  sound heap or worker, given Refs that point at its objects. A new heap is proved sound, and each call
+  to keep it so and to return only such Refs, but no claim joins those steps over a whole program. That
+  includes a rehearsal's job, which is the caller's code.
+- Heaps are told apart by a random 63-bit number, and workers by that number plus a count. The proofs
+  take it that those of different heaps never coincide. A fake `Random` that repeats would break that.
 
 ## What's only tested
-That a collection keeps exactly what's reachable, including what only a changed shared object holds;
-that arranging keeps the data intact and written objects off quiet pages; that each worker reads just
-its own writes; and that the report is exact. These are compared with a plain model, in which every
-worker is a full copy, over generated runs. Refusing stale and foreign Refs has example tests, and is
-checked on every call. Scripts run thirty workers on threads over 1 GiB, and the largest object.
-Indexes and sums that the compiler can't prove are checked at run time.
+- That garbage is freed, and the sizes that `collect`, `bytes` and `private_bytes` give.
+- That arranging keeps the order of loading.
+- That a new object has the fields that were asked for, and that adding one to a heap changes no other.
+- The list of writes in a team's report, each write's kind and `was_rehearsed`, and a report's other
+  totals and its text.
+- That the calls work together. Generated runs load, rehearse several times with more loading between
+  and after, arrange, and work with calls that should be refused mixed in. They're compared with a plain
+  model, in which every worker is a full copy.
+- Threads and size: scripts run thirty workers on threads over 1 GiB, and the largest object.
+
+A Ref's owner and age, a field's index, and the indexes and sums that the compiler can't prove are
+checked at run time, on every call.
