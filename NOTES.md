@@ -29,3 +29,4 @@
 - A worker's roots are its own, and changing one copies no page.
 - In a team's report, a page is shared if none of those workers has copied it, and it counts as copied
   once for each that has.
+- A private object is on no page of the snapshot, so `pages_of` refuses its Ref as foreign.

@@ -105,9 +105,9 @@ paths.stet shows that such a move leaves every chain of references reading the s
 ### Where the proofs stop
 - They're about calls that return. Nothing proves that a call ends, or that it doesn't panic.
 - Each is about one call. What's kept, which pages objects get, and what a Ref reaches are proved of a
-  sound heap or worker, given Refs that point at its objects. A new heap is proved sound, and each call
-  to keep it so and to return only such Refs, but no claim joins those steps over a whole program. That
-  includes a rehearsal's job, which is the caller's code.
+  sound heap or worker, given Refs that point at its objects. It's proved that a new heap is sound, that
+  each call keeps it so, and that `allocate`, `root` and `ref` return only such Refs. But no claim joins
+  those steps over a whole program, or over a rehearsal's job, which is the caller's code.
 - Heaps are told apart by a random 63-bit number, and workers by that number plus a count. The proofs
   take it that those of different heaps never coincide. A fake `Random` that repeats would break that.
 

@@ -306,6 +306,10 @@ pub fn Snapshot.fork(edit self) -> Worker {
 pub fn Snapshot.report(self, workers: [Worker]) -> Report fails Problem {
   claim succeeds == every member in workers { member.shared_stamp == @image.stamp }
   claim if succeeds {
+    result.pages == @image.words.size.ceil_div(1 << @image.shift)
+  }
+
+  claim if succeeds {
     result.pages_copied == workers.sum(member => member.pages_copied())
   }
 
