@@ -1,7 +1,8 @@
 // A worker should pay for what it changes, and not for what it shares.
 
-import forkheap { Heap }
+import forkheap { Heap, Worker }
 import tasks
+import ./fixtures { account, heap_of_accounts, root }
 
 test "thirty workers share a heap's roots" {
   // The heap needs about 4 MiB.
@@ -15,4 +16,57 @@ test "thirty workers share a heap's roots" {
     var snapshot = heap.arrange()
     expect snapshot.report(List.filled_by(30, _ => snapshot.fork())).pages_copied == 0
   }) succeeds
+}
+
+// Each way in which a heap can be large.
+type Bulk = objects | fields | written_objects | roots | root_name | kind_name
+
+fn bulky_heap(bulk: Bulk) -> Heap {
+  var heap = heap_of_accounts(if bulk is :objects | :written_objects { 50_000 } else { 1 })
+  kind = heap.kind("filler")
+  match bulk {
+    :objects => {}
+    :fields => heap.set_root("filler", heap.allocate(kind, refs: 100_000, numbers: 100_000))
+    :written_objects => heap.rehearse((edit worker) => {
+      for n in 0..50_000 { worker.set_number(account(worker, n), 0, 1) }
+    })
+    :roots => {
+      for n in 0..30_000 { heap.set_root("filler {n}", heap.allocate(kind)) }
+    }
+    :root_name => heap.set_root("x".repeat(1 << 20), heap.allocate(kind))
+    :kind_name => heap.set_root("filler", heap.allocate(heap.kind("x".repeat(1 << 20))))
+  }
+
+  heap
+}
+
+test "a worker holds no copy of what it shares" {
+  bulk = each(Bulk.all)
+
+  // Each heap has a MiB or two, and its thirty page tables at most 3 MiB.
+  expect tasks.isolated(limits: tasks.Limits { memory: 16 << 20 }, () => {
+    var snapshot = bulky_heap(bulk).arrange()
+    var workers = List.filled_by(30, _ => snapshot.fork())
+    for edit worker in workers { leave_a_note(edit worker) }
+    expect snapshot.report(workers).pages_copied == 30
+  }) succeeds
+}
+
+test "a collection spends no time on what the worker hasn't changed" {
+  bulk = each(Bulk.all)
+
+  // A test counts CPU time in steps. A visit to each page or root would add over a billion.
+  expect tasks.isolated(limits: tasks.Limits { cpu: :total(3s) }, () => {
+    var snapshot = bulky_heap(bulk).arrange()
+    var worker = snapshot.fork()
+    for _ in 0..100_000 { leave_a_note(edit worker) }
+  }) succeeds
+}
+
+fn leave_a_note(edit worker: Worker) {
+  note = worker.allocate(refs: 1)
+  worker.set_ref(note, 0, root(worker, "accounts"))
+  worker.set_ref(account(worker, 0), 0, note)
+  worker.set_root("note", note)
+  expect worker.collect().bytes_kept == 16
 }
