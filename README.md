@@ -90,7 +90,7 @@ peaks at 5.6 GiB, in the rehearsal, which copies pages as an unarranged worker w
 - **Objects written in rehearsal share no page with quiet ones.** A rehearsal's worker notes just the
   shared objects that it writes, those notes add up even if the job fails, and arranging goes by them.
 - **No call on a worker changes the memory that the workers share,** and a new worker reads exactly
-  what the snapshot has.
+  what the snapshot has. Cloning takes about a step for each page at most, whatever the heap holds.
 - **A write** changes its own field and no other word. It copies that field's page if the page was still
   shared, and no other, so a write to a private object copies none. No other call copies a page.
 - **A report** has the right counts of pages shared and copied, for a worker or a team. A worker's
@@ -120,6 +120,8 @@ paths.stet shows that such a move leaves every chain of references reading the s
 - That the calls work together. Generated runs load, rehearse several times with more loading between
   and after, arrange, and work with calls that should be refused mixed in. They're compared with a plain
   model, in which every worker is a full copy.
+- That a worker's memory and the time of a collection don't grow with what it shares, apart from its
+  page table, which has 4 bytes for each page.
 - Threads and size: scripts run thirty workers on threads over 1 GiB, and the largest object.
 
 A Ref's owner and age, a field's index, and the indexes and sums that the compiler can't prove are

@@ -213,16 +213,17 @@ pub fn Heap.rehearse<E>(edit self, job: fn(edit Worker) fails E) fails E {
   } except [job]
 
   // The worker is lent the heap's own memory, which is taken back without a copy once it's gone.
-  words = Frozen.of(@words.take())
+  (words, roots) = (Frozen.of(@words.take()), Frozen.of(replace(edit @roots, Map())))
   @worker_count += 1
 
   // Whatever it writes is written in rehearsal, so its own report calls no object quiet.
-  var stand_in = Worker.new(@image(words, @stamp, written_start: 0), @worker_count)
+  var stand_in = Worker.new(@image(words, roots, @stamp, written_start: 0), @worker_count)
   stand_in.start_rehearsal()
   var failure: E? = none
   job(edit stand_in) catch e { failure = e }
   @written.add_all(stand_in.end_rehearsal(@stamp))
   @words = words.into_owned()
+  @roots = roots.into_owned()
   if take failure is some(e) { fail e }
 }
 
@@ -241,7 +242,7 @@ pub fn Heap.arrange(take self) -> Snapshot {
   claim if (old self).is_sound() {
     result.image.is_sound() and any moves: Moves {
       moves.turns((old self).memory(), result.image.memory())
-        and moves.carries(old @roots, result.image.roots)
+        and moves.carries(old @roots, result.image.roots.value)
         and moves.separates(
           (old self).memory(),
           old @written,
@@ -253,18 +254,24 @@ pub fn Heap.arrange(take self) -> Snapshot {
 
   written_start =
     compactor.compact(edit @words, edit @roots, @written, page_shift(@page_size), edit @layout)
-  words = Frozen.of(@words.take())
+  (words, roots) = (Frozen.of(@words.take()), Frozen.of(replace(edit @roots, Map())))
   stamp = Stamp { ..@stamp, moves: @stamp.moves + 1 }
-  Snapshot { image: @image(words, stamp, written_start), worker_count: @worker_count }
+  Snapshot { image: @image(words, roots, stamp, written_start), worker_count: @worker_count }
 }
 
-fn Heap.image(self, take words: Frozen<List<Int>>, stamp: Stamp, written_start: Size) -> Image {
+fn Heap.image(
+  self,
+  take words: Frozen<List<Int>>,
+  take roots: Frozen<Map<Text, Size>>,
+  stamp: Stamp,
+  written_start: Size,
+) -> Image {
   Image {
     words,
     layout: @layout,
     shift: page_shift(@page_size),
     stamp,
-    roots: @roots,
+    roots,
     written_start,
     kind_names: Frozen.of(@kind_names),
   }

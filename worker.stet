@@ -5,11 +5,12 @@
 import bitset { BitSet }
 import cost
 import ./collector { Collector }
-import ./memory { Memory, Object, has_set_root, with_object }
+import ./memory { Memory, Object, with_object }
 import ./moves { Moves, moving_keeps_sound }
 import ./objects { Field, Header, Problem, Ref, Stamp, append_object, no_object, word_bytes }
 import ./pages { Fault, PageShift, Pages }
 import ./report { CopyingWrite, Report, has_page }
+import ./roots { Roots }
 
 // What a worker inherits from the heap.
 internal data Image {
@@ -17,7 +18,7 @@ internal data Image {
   layout: ProofOnly<List<Object>>,
   shift: PageShift,
   stamp: Stamp,
-  roots: Map<Text, Size>,
+  roots: Frozen<Map<Text, Size>>,
   // The objects from this address on were written in rehearsal.
   written_start: Size,
   kind_names: Frozen<List<Text>>,
@@ -26,7 +27,7 @@ internal data Image {
 internal spec fn Image.memory(self) -> Memory { Memory { words: @words.value, layout: @layout } }
 
 internal spec fn Image.is_sound(self) -> Bool {
-  @memory().is_sound() and @memory().has_roots(@roots)
+  @memory().is_sound() and @memory().has_roots(@roots.value)
 }
 
 // What one collection did. The pages that it scanned are the shared ones that the worker has
@@ -40,7 +41,7 @@ pub unique type Worker {
   private_words: List<Int> = [],
   layout: ProofOnly<List<Object>>,
   internal readonly private_stamp: Stamp,
-  roots: Map<Text, Size>,
+  roots: Roots,
   written_start: Size,
   kind_names: Frozen<List<Text>>,
 }
@@ -76,7 +77,7 @@ internal spec fn Worker.is_sound(self) -> Bool {
   view = @memory()
   base = @pages.shared.size
   view.is_sound()
-    and view.has_roots(@roots)
+    and @roots.are_sound(view, base)
     // No object is partly shared, and no shared header has been written.
     and (every at in 0..base { view.layout[at].end() <= base })
     and (every at in 0..base {
@@ -134,7 +135,7 @@ spec fn Worker.has_written(self, earlier: Worker, object: Ref, offset: Int, word
 // True if it reads just what the image has, and has copied nothing.
 internal spec fn Worker.starts_from(self, image: Image) -> Bool {
   @memory() == image.memory()
-    and identical(@roots, image.roots)
+    and (every name: Text { @roots.get(name) == image.roots.get(name) })
     and @written_start == image.written_start
     and @pages.shift == image.shift
     and @pages.faults.is_empty()
@@ -154,7 +155,7 @@ internal fn Worker.new(image: Image, number: Size) -> Worker {
     shared_stamp: image.stamp,
     layout: image.layout,
     private_stamp: Stamp { owner: image.stamp.owner + u64(number), moves: 0 },
-    roots: image.roots,
+    roots: Roots.new(image.roots),
     written_start: image.written_start,
     kind_names: image.kind_names,
   }
@@ -286,12 +287,16 @@ pub fn Worker.root(self, name: Str) -> Ref? {
 // Changes a root for this worker alone, without copying a page. Passing none removes the root.
 pub fn Worker.set_root(edit self, name: Str, target: Ref?) fails Problem {
   claim succeeds == @accepts(target)
-  claim if succeeds { has_set_root(@roots, old @roots, name, target) }
+  claim if succeeds { @roots.get(name) == target?.address }
+  claim every other: Text {
+    other == name or @roots.get(other) == (old @roots).get(other)
+  }
+
   claim if fails { identical(self, old self) }
   claim @words() == (old self).words()
   claim if (old self).is_sound() and (old self).is_genuine(target) { @has_stayed_sound(old self) }
 
-  if target is some(ref) { @roots[name] = @address_of(ref) } else { _ = @roots.swap_remove(name) }
+  if target is some(ref) { @roots.set(name, @address_of(ref)) } else { @roots.remove(name) }
 }
 
 // Frees the private objects that neither a root nor a shared object leads to. It's the only call
@@ -309,7 +314,7 @@ pub fn Worker.collect(edit self) -> ignorable Collection {
   claim if (old self).is_sound() {
     any moves: Moves {
       moves.turns((old self).memory(), @memory())
-        and moves.carries(old @roots, @roots)
+        and @roots.have_followed(old @roots, moves)
         and every at in 0..@pages.shared.size { moves.of(at) == at }
     }
   }
@@ -317,7 +322,7 @@ pub fn Worker.collect(edit self) -> ignorable Collection {
   bytes_before = @private_bytes()
   spec before = @memory()
   var collector = Collector.new(@shared_size(), @private_words.take(), proof_only(before))
-  collector.keep_roots(edit @roots)
+  @roots.keep_private(edit collector)
   @pages.keep_private_refs(edit collector)
   collector.keep_reachable()
   spec made: Moves = collector.moves
@@ -333,7 +338,7 @@ pub fn Worker.collect(edit self) -> ignorable Collection {
     }
 
     prove made.turns(before, @memory())
-    prove made.carries(old @roots, @roots)
+    prove @roots.have_followed(old @roots, made)
     moving_keeps_sound(before, @memory(), made)
     prove @is_sound()
   }

@@ -90,3 +90,16 @@ test "a worker of an empty heap collects a long chain" {
 
   expect worker.collect() == Collection { pages_scanned: 0, bytes_kept: 1_600_000, bytes_freed: 0 }
 }
+
+test "a worker's change to an inherited root lasts through a collection" {
+  var worker = new_worker()
+  for _ in 0..2 {
+    _ = worker.allocate()  // Garbage, so that the replacement has to move.
+    worker.set_root("accounts", worker.allocate(numbers: 3))
+    worker.collect()
+    expect worker.number_count(root(worker, "accounts")) == 3
+
+    worker.set_root("accounts", none)
+    expect worker.collect().bytes_kept == 0 and worker.root("accounts") is none
+  }
+}
