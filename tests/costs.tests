@@ -18,6 +18,17 @@ test "thirty workers share a heap's roots" {
   }) succeeds
 }
 
+test "a write to a tiny heap costs little, even on the largest pages" {
+  expect tasks.isolated(limits: tasks.Limits { memory: 1 << 20 }, () => {
+    var heap = Heap.new(page_size: 1 << 30)
+    heap.set_root("total", heap.allocate(heap.kind("total"), numbers: 1))
+    var snapshot = heap.arrange()
+    var worker = snapshot.fork()
+    worker.set_number(root(worker, "total"), 0, 1)
+    expect worker.pages_copied() == 1
+  }) succeeds
+}
+
 // Each way in which a heap can be large.
 type Bulk = objects | fields | written_objects | roots | root_name | kind_name
 
