@@ -37,6 +37,8 @@ internal type Pages {
 }
   claim @table.size == @shared.size.ceil_div(1 << @shift)
   claim @copies.size == @faults.size << @shift
+  // The copies never end in padding, which on a large page could be far more than the whole heap.
+  claim @copies.is_empty() or address_at(@copies.size - 1, @faults, @shift) < @shared.size
   // Each copy belongs to one page, which is the page that its write was to.
   claim every page, number in @table {
     number == 0 or (number <= @faults.size and @faults[number - 1].address >> @shift == page)
