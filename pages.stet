@@ -36,7 +36,14 @@ internal type Pages {
   internal written_objects: BitSet? = none,
 }
   claim @table.size == @shared.size.ceil_div(1 << @shift)
-  claim @copies.size == @faults.size << @shift
+  // The copies reach to the end of the newest one.
+  claim @copies.size
+    == if @faults.last() is some(newest) {
+      ((@faults.size - 1) << @shift)
+        + min(1 << @shift, @shared.size - ((newest.address >> @shift) << @shift))
+    } else {
+      0
+    }
   // The copies never end in padding, which on a large page could be far more than the whole heap.
   claim @copies.is_empty() or address_at(@copies.size - 1, @faults, @shift) < @shared.size
   // Each copy belongs to one page, which is the page that its write was to.
@@ -195,9 +202,11 @@ fn Pages.copy_page(edit self, fault: Fault) {
   page = fault.address >> @shift
   start = page << @shift
   end = min(start + (1 << @shift), @shared.size)
+
+  // The previous copy is short if it's of the last page, which may be only partly in use.
+  @copies.grow_to(@faults.size << @shift, 0)
   @copies.extend(@shared[start..end])
   @faults.push(fault)
-  @copies.grow_to(@faults.size << @shift, 0)  // The last page may be only partly in use.
   @table[page] = u32(@faults.size)
 }
 
