@@ -46,6 +46,23 @@ test "a heap refuses a rehearsal's private reference, even once it has an object
   expect call_heap(edit heap, call, own, own) succeeds
 }
 
+// In a test with parameters, Stet generates the answers of `Random.below` too, and they often
+// repeat.
+test "a heap and its workers refuse another heap's references in a generated test" (call: Call) {
+  var heap = heap_of_accounts(1), other = heap_of_accounts(1)
+  own = accounts_of(heap)
+  expect call_heap(edit heap, call, accounts_of(other), own) fails :foreign_ref
+
+  var ours = heap.arrange(), theirs = other.arrange()
+  var worker = ours.fork(), stranger = theirs.fork()
+  note = new_note(edit worker)
+  for foreign in [account(stranger, 0), new_note(edit stranger)] {
+    expect call_worker(edit worker, call, foreign, note) fails :foreign_ref
+  }
+
+  expect ours.report([stranger]) fails :foreign_worker
+}
+
 test "a private reference stays stale through later collections" {
   call = each(Call.all)
   var snapshot = heap_of_accounts(1).arrange()
