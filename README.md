@@ -109,7 +109,8 @@ paths.stet shows that such a move leaves every chain of references reading the s
   each call keeps it so, and that `allocate`, `root` and `ref` return only such Refs. But no claim joins
   those steps over a whole program, or over a rehearsal's job, which is the caller's code.
 - Heaps are told apart by a random 63-bit number, and workers by that number plus a count. The proofs
-  take it that those of different heaps never coincide. A fake `Random` that repeats would break that.
+  take it that those of different heaps never coincide. A fake `Random` whose bytes repeat, or give
+  numbers close together, would break that, so give all of a test's heaps one `FakeRandom`, or none.
 
 ## What's only tested
 - That garbage is freed, and the sizes that `collect`, `bytes` and `private_bytes` give.

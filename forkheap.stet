@@ -3,6 +3,7 @@
 pub module
 
 import bitset { BitSet }
+import clock { random_id }
 import cost
 import ./compactor
 import ./memory { Memory, Object, has_set_root, with_object }
@@ -76,7 +77,7 @@ pub fn Heap.new(page_size: PageSize = 4096) -> Heap uses Random {
   claim result.is_sound()
 
   // The random owner is only there to tell this heap's references from another heap's.
-  Heap { page_size, stamp: Stamp { owner: u64(Random.below(Int.max_value())), moves: 0 } }
+  Heap { page_size, stamp: Stamp { owner: u64(random_id(Int.max_value())), moves: 0 } }
 }
 
 // Returns the kind that has this name, adding it if it's new.
