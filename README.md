@@ -91,6 +91,9 @@ peaks at 5.6 GiB, in the rehearsal, which copies pages as an unarranged worker w
   shared objects that it writes, those notes add up even if the job fails, and arranging goes by them.
 - **No call on a worker changes the memory that the workers share,** and a new worker reads exactly
   what the snapshot has. Cloning takes about a step for each page at most, whatever the heap holds.
+- **A new object** has the kind and the fields that were asked for, all empty or 0, and changes no other
+  object. It's refused only for a count out of range or another heap's kind. While loading, only
+  `set_root` changes a root, and only `set_number` and `set_ref` change an object.
 - **A write** changes its own field and no other word. It copies that field's page if the page was still
   shared, and no other, so a write to a private object copies none. No other call copies a page.
 - **A report** has the right counts of pages shared and copied, for a worker or a team. A worker's
@@ -115,7 +118,6 @@ paths.stet shows that such a move leaves every chain of references reading the s
 ## What's only tested
 - That garbage is freed, and the sizes that `collect`, `bytes` and `private_bytes` give.
 - That arranging keeps the order of loading.
-- That a new object has the fields that were asked for, and that adding one to a heap changes no other.
 - The list of writes in a team's report, each write's kind and `was_rehearsed`, and a report's other
   totals and its text.
 - That the calls work together. Generated runs load, rehearse several times with more loading between

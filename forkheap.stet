@@ -6,7 +6,7 @@ import bitset { BitSet }
 import clock { random_id }
 import cost
 import ./compactor
-import ./memory { Memory, Object, has_set_root, with_object }
+import ./memory { Memory, Object, has_added, has_set_root, with_object }
 import ./moves { Moves }
 import ./objects { Header, KindNumber, Stamp, append_object, no_object, word_bytes }
 import ./pages { page_shift }
@@ -42,7 +42,14 @@ pub unique type Heap {
   written: BitSet = BitSet.new(),
   worker_count: Size = 0,
 }
+  claim @kind_names.size <= max_kinds
   claim every pub method { @stamp == old @stamp and @worker_count >= old @worker_count }
+  // A call leaves alone whatever it isn't for.
+  claim every pub method {
+    @page_size == old @page_size and (old @kind_names).is_prefix_of(@kind_names)
+  }
+  claim every pub method except [set_root] { identical(@roots, old @roots) }
+  claim every pub method except [allocate, set_number, set_ref] { @words == old @words }
   // Only a rehearsal makes an object written.
   claim every pub method except [rehearse] { identical(@written, old @written) }
   // It stays sound, and its Refs stay genuine.
@@ -74,7 +81,8 @@ spec fn Heap.accepts(self, object: Ref?) -> Bool {
 }
 
 pub fn Heap.new(page_size: PageSize = 4096) -> Heap uses Random {
-  claim result.is_sound()
+  claim result.is_sound() and result.page_size == page_size
+  claim result.words.is_empty()
 
   // The random owner is only there to tell this heap's references from another heap's.
   Heap { page_size, stamp: Stamp { owner: u64(random_id(Int.max_value())), moves: 0 } }
@@ -82,6 +90,12 @@ pub fn Heap.new(page_size: PageSize = 4096) -> Heap uses Random {
 
 // Returns the kind that has this name, adding it if it's new.
 pub fn Heap.kind(edit self, name: Str) -> Kind fails Problem {
+  claim succeeds == ((old @kind_names).has(name) or old @kind_names.size < max_kinds)
+  claim if fails { identical(self, old self) }
+  claim if succeeds {
+    result.heap == @stamp.owner and @kind_names.get(result.number) == name
+  }
+
   known = @kind_names.find_where(each_name => each_name == name)
   number = KindNumber.of(known else @kind_names.size) else fail :too_many_kinds
   if known is none { @kind_names.push(name) }
@@ -90,7 +104,14 @@ pub fn Heap.kind(edit self, name: Str) -> Kind fails Problem {
 
 // Adds an object with this many references, all empty, and this many numbers, all 0.
 pub fn Heap.allocate(edit self, kind: Kind, refs: Int = 0, numbers: Int = 0) -> Ref fails Problem {
+  claim succeeds
+    == (kind.heap == @stamp.owner and 0 <= refs <= max_fields and 0 <= numbers <= max_fields)
   claim if fails { identical(self, old self) }
+  claim if succeeds { has_added(@words, old @words, result, refs, numbers) }
+  claim if succeeds {
+    @header_of(result) == Header { kind: kind.number, refs, numbers }
+  }
+
   claim if succeeds and (old self).is_sound() { @accepts(result) and @is_genuine(result) }
 
   if kind.heap != @stamp.owner { fail :foreign_kind }
@@ -147,7 +168,9 @@ pub fn Heap.ref(self, object: Ref, index: Int) -> Ref? fails Problem {
     (result?.address else no_object) == @words[object.address + 1 + index]
   }
 
-  claim if succeeds and @is_sound() and @is_genuine(object) { @is_genuine(result) }
+  claim if succeeds and @is_sound() and @is_genuine(object) {
+    @accepts(result) and @is_genuine(result)
+  }
 
   word = @words[@address_of_field(object, :ref(index))]
   if word == no_object { none } else { @ref_to(word) }
@@ -169,7 +192,7 @@ pub fn Heap.set_ref(edit self, object: Ref, index: Int, target: Ref?) fails Prob
 
 pub fn Heap.root(self, name: Str) -> Ref? {
   claim result?.address == @roots.get(name)
-  claim if @is_sound() { @is_genuine(result) }
+  claim if @is_sound() { @accepts(result) and @is_genuine(result) }
 
   @ref_to(try @roots.get(name))
 }

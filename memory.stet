@@ -66,6 +66,22 @@ internal spec fn Memory.has_starts(self, addresses: BitSet) -> Bool {
   }
 }
 
+// True if the words are the earlier ones and then a new object, with empty references and zeros.
+internal spec fn has_added(
+  words: [Int],
+  earlier: [Int],
+  object: Ref,
+  refs: Int,
+  numbers: Int,
+) -> Bool {
+  object.address == earlier.size
+    and words.size == earlier.size + 1 + refs + numbers
+    and earlier.is_prefix_of(words)
+    and every at in earlier.size + 1..words.size {
+      words[at] == if at <= earlier.size + refs { no_object } else { 0 }
+    }
+}
+
 // Returns the layout with one more object at its end.
 internal spec fn with_object(layout: [Object], header: Header) -> [Object] {
   opaque

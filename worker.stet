@@ -5,9 +5,11 @@
 import bitset { BitSet }
 import cost
 import ./collector { Collector }
-import ./memory { Memory, Object, with_object }
+import ./memory { Memory, Object, has_added, with_object }
 import ./moves { Moves, moving_keeps_sound }
-import ./objects { Field, Header, Problem, Ref, Stamp, append_object, no_object, word_bytes }
+import ./objects {
+  Field, Header, Problem, Ref, Stamp, append_object, max_fields, no_object, word_bytes,
+}
 import ./pages { Fault, PageShift, Pages }
 import ./report { CopyingWrite, Report, has_page }
 import ./roots { Roots }
@@ -178,8 +180,17 @@ internal fn Worker.end_rehearsal(take self, heap: Stamp) -> BitSet {
 
 // Adds a private object with this many references, all empty, and this many numbers, all 0.
 pub fn Worker.allocate(edit self, refs: Int = 0, numbers: Int = 0) -> Ref fails Problem {
+  claim succeeds == (0 <= refs <= max_fields and 0 <= numbers <= max_fields)
   claim if succeeds { result.stamp == @private_stamp } else { identical(self, old self) }
   claim (old self).words().is_prefix_of(@words()) and identical(@roots, old @roots)
+  claim if succeeds {
+    has_added(@words(), (old self).words(), result, refs, numbers)
+  }
+
+  claim if succeeds {
+    @ref_count(result) == refs and @number_count(result) == numbers
+  }
+
   claim if succeeds and (old self).is_sound() { @is_genuine(result) }
 
   // Kinds are only for reports, which never name a private object.
