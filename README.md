@@ -96,8 +96,8 @@ peaks at 5.6 GiB, in the rehearsal, which copies pages as an unarranged worker w
   `set_root` changes a root, and only `set_number` and `set_ref` change an object.
 - **A write** changes its own field and no other word. It copies that field's page if the page was still
   shared, and no other, so a write to a private object copies none. No other call copies a page.
-- **A report** has the right counts of pages shared and copied, for a worker or a team. A worker's
-  report names the page, the object and the field of the write that caused each copy.
+- **A report** has the right counts of pages shared and copied, for a worker or a team. For each copy it
+  names the worker, the page, and the object, kind and field of the write that caused it.
 - **A Ref** is refused exactly when it's stale or another's, and a refused write changes nothing. No
   two rehearsals or workers of a heap accept each other's private Refs. A Ref that's accepted reaches
   only its own object's fields.
@@ -118,8 +118,7 @@ paths.stet shows that such a move leaves every chain of references reading the s
 ## What's only tested
 - That garbage is freed, and the sizes that `collect`, `bytes` and `private_bytes` give.
 - That arranging keeps the order of loading.
-- The list of writes in a team's report, each write's kind and `was_rehearsed`, and a report's other
-  totals and its text.
+- The order of the writes in a team's report, each write's `was_rehearsed`, and a report's text.
 - That the calls work together. Generated runs load, rehearse several times with more loading between
   and after, arrange, and work with calls that should be refused mixed in. They're compared with a plain
   model, in which every worker is a full copy.

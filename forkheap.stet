@@ -260,6 +260,7 @@ pub fn Heap.arrange(take self) -> Snapshot {
   claim result.worker_count == old @worker_count
 
   claim word_bytes << result.image.shift == old @page_size
+  claim result.image.kind_names.value == old @kind_names
 
   // All that the roots reach is kept as it was, and no written object shares a page with a quiet
   // one.
@@ -341,6 +342,10 @@ pub fn Snapshot.fork(edit self) -> Worker {
 pub fn Snapshot.report(self, workers: [Worker]) -> Report fails Problem {
   claim succeeds == every member in workers { member.shared_stamp == @image.stamp }
   claim if succeeds {
+    result.workers == workers.size and result.page_size == word_bytes << @image.shift
+  }
+
+  claim if succeeds {
     result.pages == @image.words.size.ceil_div(1 << @image.shift)
   }
 
@@ -353,8 +358,14 @@ pub fn Snapshot.report(self, workers: [Worker]) -> Report fails Problem {
       == range_list(0, result.pages).count(page => not is_copied_by(workers, page))
   }
 
+  // It has a line for each write that copied a page, and no more lines than that.
+  claim if succeeds {
+    result.writes.size == result.pages_copied and names_every_copy(result.writes, workers)
+  }
+
   var writes = List<CopyingWrite>()
   for position, member in workers {
+    invariant names_every_copy(writes, workers[..position])
     invariant every page: Int {
       has_page(writes, page) == is_copied_by(workers[..position], page)
     }
@@ -369,6 +380,14 @@ pub fn Snapshot.report(self, workers: [Worker]) -> Report fails Problem {
 
 spec fn is_copied_by(workers: [Worker], page: Int) -> Bool {
   any member in workers { member.pages.is_copied(page) }
+}
+
+spec fn names_every_copy(writes: [CopyingWrite], workers: [Worker]) -> Bool {
+  every position, member in workers {
+    every fault in member.pages.faults {
+      any write in writes { write.worker == position and member.names(write, fault) }
+    }
+  }
 }
 
 // The size of the memory that the workers share.

@@ -43,7 +43,7 @@ internal fn Report.of(
 ) -> Report {
   require every write in writes { write.page < pages }
   claim result.writes == old writes and result.pages_copied == result.writes.size
-  claim result.pages == pages
+  claim result.workers == workers and result.page_size == page_size and result.pages == pages
   claim result.pages_shared == count_unwritten(pages, result.writes)
 
   var copied = BitSet.new(), pages_shared = pages

@@ -139,6 +139,7 @@ internal spec fn Worker.starts_from(self, image: Image) -> Bool {
   @memory() == image.memory()
     and (every name: Text { @roots.get(name) == image.roots.get(name) })
     and @written_start == image.written_start
+    and @kind_names == image.kind_names
     and @pages.shift == image.shift
     and @pages.faults.is_empty()
     and (@is_sound() or not image.is_sound())
@@ -369,6 +370,8 @@ pub fn Worker.private_bytes(self) -> Int { @private_words.size * word_bytes }
 
 // Reports on this worker alone. Snapshot.report covers several.
 pub fn Worker.report(self) -> Report {
+  claim result.workers == 1 and result.page_size == word_bytes << @pages.shift
+  claim result.pages == @pages.count()
   claim result.writes == @copying_writes(0) and result.pages_copied == @pages_copied()
   claim result.pages_shared
     == range_list(0, @pages.count()).count(page => not @pages.is_copied(page))
@@ -398,17 +401,20 @@ internal fn Worker.copying_writes(self, position: Size) -> List<CopyingWrite> {
   })
 }
 
-// True if a line of the report has the page, the object and the field of this write.
-spec fn Worker.names(self, write: CopyingWrite, fault: Fault) -> Bool {
+// True if a line of the report has the page, the object, the kind and the field of this write.
+internal spec fn Worker.names(self, write: CopyingWrite, fault: Fault) -> Bool {
   first_word = @pages.shared.get(fault.object) else return false
   if first_word < 0 { return false }
+  header = Header.of_word(first_word)
   offset = match write.field {
-    :ref(index) => 1 + index
-    :number(index) => 1 + Header.of_word(first_word).refs + index
+    :ref(index) if 0 <= index < header.refs => 1 + index
+    :number(index) if 0 <= index < header.numbers => 1 + header.refs + index
+    :ref(_) | :number(_) => return false
   }
 
   write.page == fault.address >> @pages.shift
-    and write.object.address == fault.object
+    and write.object == Ref { address: fault.object, stamp: @shared_stamp }
+    and @kind_names.get(header.kind) == write.kind
     and fault.object + offset == fault.address
     and write.was_rehearsed == (fault.object >= @written_start)
 }
