@@ -118,6 +118,8 @@ paths.stet shows that such a move leaves every chain of references reading the s
 ## What's only tested
 - That garbage is freed, and the sizes that `collect`, `bytes` and `private_bytes` give.
 - That arranging keeps the order of loading.
+- That a rehearsal runs its job once, notes writes for all of that time, and passes on its failure.
+- Which `Problem` a refused call fails with.
 - The order of the writes in a team's report, each write's `was_rehearsed`, and a report's text.
 - That the calls work together. Generated runs load, rehearse several times with more loading between
   and after, arrange, and work with calls that should be refused mixed in. They're compared with a plain

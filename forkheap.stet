@@ -236,6 +236,10 @@ pub fn Heap.rehearse<E>(edit self, job: fn(edit Worker) fails E) fails E {
     member.memory() == (old self).memory() and (member.is_sound() or not (old self).is_sound())
   } except [job]
 
+  claim before Worker.start_rehearsal(member) {
+    every name: Text { member.root(name)?.address == (old @roots).get(name) }
+  } except [job]
+
   // The worker is lent the heap's own memory, which is taken back without a copy once it's gone.
   (words, roots) = (Frozen.of(@words.take()), Frozen.of(replace(edit @roots, Map())))
   @worker_count += 1

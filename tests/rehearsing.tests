@@ -62,6 +62,23 @@ test "rehearsals add up, even one that fails or writes the value that was there"
   expect on_last_page == [1, 4] and worker.number(account(worker, 4), 0) == 100
 }
 
+test "each of many rehearsals runs its job once, and is remembered" {
+  var heap = heap_of_accounts(200), runs = List<Int>()
+  for n in 0..100 {
+    heap.rehearse((edit worker) => {
+      runs.push(n)
+      worker.set_number(account(worker, 2 * n), 0, 1)
+    })
+  }
+
+  expect runs == List.filled_by(100, n => n)
+  var snapshot = heap.arrange()
+  var workers = List.filled_by(200, _ => snapshot.fork())
+  for n, edit worker in workers { worker.set_number(account(worker, n), 0, 1) }
+  expect snapshot.report(workers).writes.map(write => (Int(write.worker), write.was_rehearsed))
+    == List.filled_by(200, n => (n, n % 2 == 0))
+}
+
 test "a written object that becomes garbage takes no page" {
   var heap = heap_of_accounts(1)
   heap.rehearse((edit worker) => worker.set_number(account(worker, 0), 0, 1))
