@@ -78,8 +78,16 @@ only port is `Random`, which `Heap.new` uses to tell one heap's Refs from anothe
 | Clone 30 workers | under 10 ms |
 | Collect a worker that has 392,000 live private objects | under 10 ms |
 
-Each worker copies 3,065 pages, against 392,235 without arranging. Arranging works in place. Memory
-peaks at 5.6 GiB, in the rehearsal, which copies pages as an unarranged worker would.
+Each worker copies 3,065 pages, against 392,235 without arranging. The bank's run peaks at 5.6 GiB, in
+the rehearsal, which copies pages as an unarranged worker would. The benchmark then reaches 6.2 GiB as it
+loads the random graph, for which it keeps 1.5 GiB of Refs.
+
+When you plan for memory, allow for these too. They were measured by hand.
+- Arranging moves the quiet objects in place, but holds the written ones twice for a moment. One write
+  makes a whole object written, so a heap of a few large, written tables needs twice its size.
+- Arranging gives the garbage's memory back only if that was more than half of the heap.
+- In an isolated task, `rehearse` and `arrange` copy the whole heap for a moment. Stet does the same in a
+  pool's task, so call them from `main`.
 
 ## What's proved
 - **Collecting** never copies a shared page. It keeps every private object that a root or a shared
