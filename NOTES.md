@@ -16,6 +16,8 @@
 6. The report is exact: a page is copied only by a write to it, and that write is the one named.
 7. A reference that's out of date, or belongs to another worker, is refused, and never reads or
    writes some other object.
+8. Apart from its page table, a worker neither copies nor scans what it hasn't changed. That goes for
+   the roots too.
 
 ## Other rules
 - Storing the value that a field already has is a write, as it is for real pages.
