@@ -98,7 +98,7 @@ When you plan for memory, allow for these too. They were measured by hand.
 - **Objects written in rehearsal share no page with quiet ones.** A rehearsal's worker notes just the
   shared objects that it writes, those notes add up even if the job fails, and arranging goes by them.
 - **No call on a worker changes the memory that the workers share,** and a new worker reads exactly
-  what the snapshot has. Cloning takes about a step for each page at most, whatever the heap holds.
+  what the snapshot has.
 - **A new object** has the kind and the fields that were asked for, all empty or 0, and changes no other
   object. It's refused only for a count out of range or another heap's kind. While loading, only
   `set_root` changes a root, and only `set_number` and `set_ref` change an object.

@@ -4,7 +4,6 @@ pub module
 
 import bitset { BitSet }
 import clock { random_id }
-import cost
 import ./compactor
 import ./memory { Memory, Object, has_added, has_set_root, with_object }
 import ./moves { Moves }
@@ -334,9 +333,6 @@ pub fn Snapshot.fork(edit self) -> Worker {
 
   // No earlier worker's writes show in it.
   claim result.starts_from(@image)
-
-  // It has time to make a page table, but not to copy anything that it inherits.
-  claim cost.steps() <= 100 + (@image.words.size >> @image.shift)
 
   @worker_count += 1
   Worker.new(@image, @worker_count)

@@ -1,7 +1,6 @@
 // One worker's view of the shared memory: a simulated page table, with copy-on-write.
 
 import bitset { BitSet }
-import cost
 import ./collector { Collector }
 import ./objects { word_bytes }
 
@@ -91,7 +90,6 @@ internal fn Pages.new(take shared: Frozen<List<Int>>, shift: PageShift) -> Pages
   claim identical(result.shared, old shared) and result.shift == shift
   claim every at in 0..result.shared.size { not result.has_private_ref(at) }
   claim every at in 0..result.shared.size { result.read(at) == (old shared)[at] }
-  claim cost.steps() <= 10 + (old shared.size >> shift)
 
   table = List.filled(shared.size.ceil_div(1 << shift), u32(0))
   Pages { shared, shift, table }

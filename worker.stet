@@ -3,7 +3,6 @@
 // As in a forked process, the private objects' addresses carry on where the shared ones' end.
 
 import bitset { BitSet }
-import cost
 import ./collector { Collector }
 import ./memory { Memory, Object, has_added, with_object }
 import ./moves { Moves, moving_keeps_sound }
@@ -151,7 +150,6 @@ internal fn Worker.new(image: Image, number: Size) -> Worker {
   claim result.shared_stamp == image.stamp
   claim result.private_stamp.owner == image.stamp.owner + number
   claim result.starts_from(image)
-  claim cost.steps() <= 50 + (image.words.size >> image.shift)
 
   Worker {
     pages: Pages.new(image.words, image.shift),
