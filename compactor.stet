@@ -1,14 +1,17 @@
 // Arranges the heap in place. The quiet objects that the roots reach slide down over the garbage,
-// and the written ones follow them, starting on a page of their own. Both keep the order of
-// loading.
+// and the written ones follow them, starting on a page of their own and grouped by their writers.
+// The quiet ones, and each group, keep the order of loading.
 //
 // An object's new address is the number of words of its own sort before it, which comes from a
-// bitmap and a running count. So one pass can both move the objects and mend their references, and
-// only the written objects are ever held twice.
+// bitmap and a running count. Where jobs have names, a written object's comes from groups.stet. So
+// one pass can both move the objects and mend their references, and only the written objects are
+// ever held twice.
 
 part proofs/marking, proofs/moving, proofs/planning
 
 import bitset { BitSet }
+import ./groups { Member, MemberIndex, lay_out }
+import ./jobs { Jobs }
 import ./memory { Memory, Object }
 import ./moves { Moves, moving_keeps_sound }
 import ./objects { Header, no_object, word_bytes }
@@ -21,6 +24,8 @@ const lookahead = 32
 // It also says where the block's first quiet word and its first written word will go.
 type Block { live: u64 = 0, written: u64 = 0, quiet_to: Size = 0, written_to: Size = 0 }
   claim @written & ~@live == 0
+
+type Area { start: Size, end: Size }
 
 // The reference fields of one object that marking hasn't followed yet.
 type Unvisited { at: Size, end: Size }
@@ -67,17 +72,17 @@ spec fn is_planned(blocks: [Block], written_start: Int) -> Bool {
   }
 }
 
-// `written` has the addresses of the written objects. Returns the address at which they now start,
-// which is the end of the heap if there are none.
+// Returns the address at which the written objects now start, which is the end of the heap if there
+// are none.
 internal fn compact(
   edit words: List<Int>,
   edit roots: Map<Text, Size>,
-  written: BitSet,
+  jobs: Jobs,
   shift: PageShift,
   edit layout: ProofOnly<List<Object>>,
 ) -> Size {
   spec heap = Memory { words: old words, layout: old layout }
-  spec is_sound = heap.is_sound() and heap.has_roots(old roots) and heap.has_starts(written)
+  spec is_sound = heap.is_sound() and heap.has_roots(old roots) and heap.has_starts(jobs.rehearsed)
   claim if is_sound {
     Memory { words, layout }.is_sound() and Memory { words, layout }.has_roots(roots)
   }
@@ -86,17 +91,22 @@ internal fn compact(
     any moves: Moves {
       moves.turns(heap, Memory { words, layout })
         and moves.carries(old roots, roots)
-        and moves.separates(heap, written, result, word_bytes << shift)
+        and moves.separates(heap, jobs.rehearsed, result, word_bytes << shift)
     }
   }
 
   loaded_size = words.size
   var blocks = List.filled(loaded_size.ceil_div(64), Block {})
   mark_reachable(roots, words, edit blocks, layout)
-  mark_written(written, words, edit blocks, layout)
-  written_start = plan_moves(edit blocks, shift)
-  move_objects(edit words, blocks, written_start, layout)
-  for _, edit root in roots { root = new_address(blocks, root) }
+  mark_written(jobs.rehearsed, words, edit blocks, layout)
+  Area { start: written_start, end } = plan_moves(edit blocks, shift)
+
+  // With no names there's just one group, and the blocks already say where its objects go.
+  var members = if jobs.has_names() { list_members(words, blocks, jobs) } else { [] }
+  _ = lay_out(edit members, written_start)
+  grouped = MemberIndex.new(members)
+  move_objects(edit words, blocks, grouped, written_start, end, layout)
+  for _, edit root in roots { root = new_address(blocks, grouped, root) }
 
   spec planned = planned_moves(sorts_of(blocks), written_start, loaded_size)
   layout = proof_only(planned.new_layout(layout))
@@ -104,7 +114,7 @@ internal fn compact(
     prove planned.turns(heap, Memory { words, layout })
     prove planned.carries(old roots, roots)
     moving_keeps_sound(heap, Memory { words, layout }, planned)
-    plan_separates(sorts_of(blocks), written_start, heap, written, word_bytes << shift)
+    plan_separates(sorts_of(blocks), written_start, heap, jobs.rehearsed, word_bytes << shift)
   }
 
   // Shrinking copies the list, so it's only worth the peak in memory if most of it was garbage.
@@ -229,36 +239,36 @@ fn mark_written(
   }
 }
 
-// Fills in where each block's words will go, and returns where the written ones start.
-fn plan_moves(edit blocks: [Block], shift: PageShift) -> Size {
+// Fills in where each block's words will go, and returns the area that the written ones fill.
+fn plan_moves(edit blocks: [Block], shift: PageShift) -> Area {
   // Every quiet word goes below the start of a page, and every written word at or above it.
-  claim every block in blocks { block.quiet_to + block.quiet().count_ones() <= result }
+  claim every block in blocks { block.quiet_to + block.quiet().count_ones() <= result.start }
   claim every block in blocks {
-    block.written == 0 or (block.written_to >= result and result % (1 << shift) == 0)
+    block.written == 0 or (block.written_to >= result.start and result.start % (1 << shift) == 0)
   }
 
   spec sorts = sorts_of(old blocks)
-  claim sorts_of(blocks) == sorts and is_planned(blocks, result)
-  claim result >= count_before(sorts, :quiet, sorts.size)
+  claim sorts_of(blocks) == sorts and is_planned(blocks, result.start)
+  claim result.start >= count_before(sorts, :quiet, sorts.size)
   claim every sort in sorts {
-    sort != :written or (result * word_bytes) % (word_bytes << shift) == 0
+    sort != :written or (result.start * word_bytes) % (word_bytes << shift) == 0
   }
 
   // No two live words get the same address, and no quiet word gets a written one's page.
   claim every a in 0..sorts.size {
     every b in 0..a {
       if sorts[a] != :garbage and sorts[b] != :garbage {
-        new_address(blocks, a) != new_address(blocks, b)
+        counted_address(blocks, a) != counted_address(blocks, b)
       }
     }
   } by {
-    destinations_differ(sorts, result)
+    destinations_differ(sorts, result.start)
   }
 
   claim every a in 0..sorts.size {
     every b in 0..sorts.size {
       if sorts[a] == :quiet and sorts[b] == :written {
-        new_address(blocks, a) >> shift < new_address(blocks, b) >> shift
+        counted_address(blocks, a) >> shift < counted_address(blocks, b) >> shift
       }
     }
   }
@@ -276,7 +286,7 @@ fn plan_moves(edit blocks: [Block], shift: PageShift) -> Size {
     has_written = has_written or block.written != 0
   }
 
-  if not has_written { return quiet_to }
+  if not has_written { return Area { start: quiet_to, end: quiet_to } }
 
   written_start = quiet_to.round_up(1 << shift)
   var written_to = written_start
@@ -295,13 +305,31 @@ fn plan_moves(edit blocks: [Block], shift: PageShift) -> Size {
     written_to += block.written.count_ones()
   }
 
-  written_start
+  Area { start: written_start, end: written_to }
+}
+
+// Lists the written objects that are kept, in the order of loading.
+fn list_members(words: [Int], blocks: [Block], jobs: Jobs) -> List<Member> {
+  var members = List<Member>(), at = 0
+  while at < words.size {
+    if is_written(blocks, at) {
+      header = Header.of_word(words[at])
+      members.push(Member { from: at, size: u32(header.size()), writers: jobs.rehearsers_of(at) })
+      at += header.size()
+    } else {
+      at += if blocks[at / 64].written == 0 { 64 - at % 64 } else { 1 }
+    }
+  }
+
+  members
 }
 
 fn move_objects(
   edit words: List<Int>,
   blocks: [Block],
+  grouped: MemberIndex,
   written_start: Size,
+  end: Size,
   layout: ProofOnly<List<Object>>,
 ) {
   spec heap = Memory { words: old words, layout }
@@ -317,13 +345,11 @@ fn move_objects(
   proof if is_sound { plan_fits(sorts, written_start, heap) }
 
   // The written objects wait here, since their new place may still hold objects that haven't moved.
-  var written_words = List<Int>()
+  var written_words = List.filled(end - written_start, 0)
   var from = 0, to = 0
   while from < words.size {
     invariant if is_sound {
-      (heap.is_start(from) or from == words.size)
-        and to == count_before(sorts, :quiet, from)
-        and written_words.size == count_before(sorts, :written, from)
+      (heap.is_start(from) or from == words.size) and to == count_before(sorts, :quiet, from)
     }
 
     invariant if is_sound {
@@ -343,13 +369,19 @@ fn move_objects(
     }
 
     if is_live(blocks, from) {
-      mend_refs(edit words[from + 1..from + 1 + header.refs], blocks, proof_only(written_start))
+      mend_refs(
+        edit words[from + 1..from + 1 + header.refs],
+        blocks,
+        grouped,
+        proof_only(written_start),
+      )
       prove if is_sound {
         every at in from..from + size { moves.mended(heap, at) == words[at] }
       }
 
       if is_written(blocks, from) {
-        written_words.extend(words[from..from + size])
+        place = new_address(blocks, grouped, from) - written_start
+        written_words[place..place + size].copy_from(words[from..from + size])
       } else {
         words.copy_items(from, to, size)
         to += size
@@ -370,7 +402,12 @@ fn move_objects(
   words.extend(written_words)
 }
 
-inline fn mend_refs(edit refs: [Int], blocks: [Block], written_start: ProofOnly<Int>) {
+inline fn mend_refs(
+  edit refs: [Int],
+  blocks: [Block],
+  grouped: MemberIndex,
+  written_start: ProofOnly<Int>,
+) {
   spec sorts = sorts_of(blocks)
   proved require is_planned(blocks, written_start)
   claim every n, target in old refs {
@@ -382,11 +419,20 @@ inline fn mend_refs(edit refs: [Int], blocks: [Block], written_start: ProofOnly<
   }
 
   for edit target in refs {
-    if target != no_object { target = new_address(blocks, target) }
+    if target != no_object { target = new_address(blocks, grouped, target) }
   }
 }
 
-inline fn new_address(blocks: [Block], address: Size) -> Size {
+inline fn new_address(blocks: [Block], grouped: MemberIndex, address: Size) -> Size {
+  if is_written(blocks, address) and not grouped.members.is_empty() {
+    grouped.new_address(address)
+  } else {
+    counted_address(blocks, address)
+  }
+}
+
+// Where a word goes if those of its sort keep their order.
+inline fn counted_address(blocks: [Block], address: Size) -> Size {
   claim every written_start: Int {
     if is_planned(blocks, written_start) and sorts_of(blocks)[address] != :garbage {
       result == destination(sorts_of(blocks), written_start, address)

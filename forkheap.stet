@@ -2,9 +2,9 @@
 
 pub module
 
-import bitset { BitSet }
 import clock { random_id }
 import ./compactor
+import ./jobs { Jobs }
 import ./memory { Memory, Object, has_added, has_set_root, with_object }
 import ./moves { Moves }
 import ./objects { Header, KindNumber, Stamp, append_object, no_object, word_bytes }
@@ -37,8 +37,7 @@ pub unique type Heap {
   layout: ProofOnly<List<Object>> = proof_only([]),
   roots: Map<Text, Size> = Map(),
   kind_names: List<Text> = [],
-  // The addresses of the objects that a rehearsal has written.
-  written: BitSet = BitSet.new(),
+  jobs: Jobs = Jobs.new(),
   worker_count: Size = 0,
 }
   claim @kind_names.size <= max_kinds
@@ -50,7 +49,7 @@ pub unique type Heap {
   claim every pub method except [set_root] { identical(@roots, old @roots) }
   claim every pub method except [allocate, set_number, set_ref] { @words == old @words }
   // Only a rehearsal makes an object written.
-  claim every pub method except [rehearse] { identical(@written, old @written) }
+  claim every pub method except [rehearse] { identical(@jobs, old @jobs) }
   // It stays sound, and its Refs stay genuine.
   claim every pub method except [set_number, set_ref, set_root, rehearse] {
     if (old self).is_sound() { @is_sound() }
@@ -64,7 +63,7 @@ pub unique type Heap {
 spec fn Heap.memory(self) -> Memory { Memory { words: @words, layout: @layout } }
 
 spec fn Heap.is_sound(self) -> Bool {
-  @memory().is_sound() and @memory().has_roots(@roots) and @memory().has_starts(@written)
+  @memory().is_sound() and @memory().has_roots(@roots) and @memory().has_starts(@jobs.rehearsed)
 }
 
 // False of a Ref that the heap would accept although it has no object there. Only another heap that
@@ -214,14 +213,15 @@ pub fn Heap.set_root(edit self, name: Str, target: Ref?) fails Problem {
 pub fn Heap.bytes(self) -> Int { @words.size * word_bytes }
 
 // Runs a job in a throwaway worker, to learn which objects it writes. The heap's contents stay as
-// they were. What several rehearsals learn adds up, and includes the writes of a job that fails.
-pub fn Heap.rehearse<E>(edit self, job: fn(edit Worker) fails E) fails E {
+// they were. Rehearsals with the same `job_name` add up, even those that fail, and those with no
+// name together count as one job.
+pub fn Heap.rehearse<E>(edit self, job: fn(edit Worker) fails E, job_name: Str = "") fails E {
   claim @memory() == (old self).memory() and identical(@roots, old @roots)
 
   // It adds what its worker noted to the written objects, even if the job fails.
   claim any Worker.end_rehearsal returned noted {
     (every at: Int {
-      @written.has(at) == ((old @written).has(at) or noted.has(at))
+      @jobs.rehearsed.has(at) == ((old @jobs.rehearsed).has(at) or noted.has(at))
     }) and if (old self).is_sound() and @memory().has_starts(noted) { @is_sound() }
   }
 
@@ -248,15 +248,15 @@ pub fn Heap.rehearse<E>(edit self, job: fn(edit Worker) fails E) fails E {
   stand_in.start_rehearsal()
   var failure: E? = none
   job(edit stand_in) catch e { failure = e }
-  @written.add_all(stand_in.end_rehearsal(@stamp))
+  @jobs.add_rehearsal(job_name, stand_in.end_rehearsal(@stamp))
   @words = words.into_owned()
   @roots = roots.into_owned()
   if take failure is some(e) { fail e }
 }
 
 // Ends the loading, and returns the snapshot that workers are cloned from. It drops what no root
-// leads to, and puts the objects that were written in rehearsal on pages of their own. Every Ref
-// from before is then stale, so workers start from the roots.
+// leads to, and puts the written objects on pages of their own, with those that have the same
+// writers side by side. Every Ref from before is then stale, so workers start from the roots.
 pub fn Heap.arrange(take self) -> Snapshot {
   // Its workers refuse every Ref from loading or from a rehearsal.
   claim result.image.stamp.owner == old @stamp.owner and result.image.stamp.moves > old @stamp.moves
@@ -273,7 +273,7 @@ pub fn Heap.arrange(take self) -> Snapshot {
         and moves.carries(old @roots, result.image.roots.value)
         and moves.separates(
           (old self).memory(),
-          old @written,
+          old @jobs.rehearsed,
           result.image.written_start,
           old @page_size,
         )
@@ -281,7 +281,7 @@ pub fn Heap.arrange(take self) -> Snapshot {
   }
 
   written_start =
-    compactor.compact(edit @words, edit @roots, @written, page_shift(@page_size), edit @layout)
+    compactor.compact(edit @words, edit @roots, @jobs, page_shift(@page_size), edit @layout)
   (words, roots) = (Frozen.of(@words.take()), Frozen.of(replace(edit @roots, Map())))
   stamp = Stamp { ..@stamp, moves: @stamp.moves + 1 }
   Snapshot { image: @image(words, roots, stamp, written_start), worker_count: @worker_count }

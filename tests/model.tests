@@ -29,13 +29,20 @@ pub fn Model.reachable(self, pinned: [Int]) -> List<Int> {
   found.keys().sorted()
 }
 
-// Returns the byte at which each live object should start: the quiet ones in order, and then the
-// written ones from a new page.
-pub fn Model.layout(self, written: Set<Int>, page_size: Size) -> Map<Int, Int> {
+// Returns the byte at which each live object should start: the quiet ones in order, and then, from
+// a new page, each group that has the same writers. `writers` leaves out the quiet objects.
+pub fn Model.layout(self, writers: Map<Int, Set<Text>>, page_size: Size) -> Map<Int, Int> {
   var starts = Map<Int, Int>(), at = 0
-  for is_written in [false, true] {
-    while at % page_size != 0 { at += 1 }
-    for id in @reachable([]).filter(id => written.has(id) == is_written) {
+  for id in @reachable([]).filter(id => not writers.has(id)) {
+    starts[id] = at
+    at += @bytes_of(id)
+  }
+
+  while at % page_size != 0 { at += 1 }
+  written = @reachable([]).filter(id => writers.has(id))
+  for earliest in written {
+    if starts.has(earliest) { continue }
+    for id in written.filter(id => writers[id] == writers[earliest]) {
       starts[id] = at
       at += @bytes_of(id)
     }

@@ -19,10 +19,16 @@ type Step =
   | miss_fields(u8, Bool)
   | allocate_too_much
 
-data Rehearsal { steps: List<Step>, does_fail: Bool, then_loads: Bool }
+const job_names: List<Text> = ["", "east", "East", "-"]
+
+type Job = Int where 0 <= it < 4
+data Rehearsal { job: Job, steps: List<Step>, does_fail: Bool, then_loads: Bool }
 type Rehearsals = List<Rehearsal> where it.size <= 5
 data JobFailed {}
 data Write { id: Int, field: Field }
+
+// The names of the jobs that write each object that isn't quiet.
+type Writers = Map<Int, Set<Text>>
 
 // A worker beside its model, with the Ref of each object that it can still use.
 type Pair {
@@ -173,7 +179,7 @@ fn rehearse(
     bad_refs.append(pair.private_refs(:foreign_ref))
     swap(edit worker, edit pair.worker)
     if rehearsal.does_fail { fail JobFailed {} }
-  }) catch JobFailed(_) {
+  }, job_name: job_names[rehearsal.job]) catch JobFailed(_) {
     has_failed = true
   }
 
@@ -181,23 +187,23 @@ fn rehearse(
   written
 }
 
-fn expect_separate_pages(snapshot: Snapshot, pair: Pair, written: Set<Int>) {
+fn expect_separate_pages(snapshot: Snapshot, pair: Pair, writers: Writers) {
   var page_is_written = Map<Int, Bool>()
   for id in pair.shared {
     span = snapshot.pages_of(pair.refs[id])
     for page in span.first..=span.last {
-      expect page_is_written.get_or_insert(page, written.has(id)) == written.has(id)
+      expect page_is_written.get_or_insert(page, writers.has(id)) == writers.has(id)
     }
   }
 }
 
 // Where the model puts the objects, in bytes.
-data Plan { page_size: Size, written: Set<Int>, starts: Map<Int, Int>, bytes: Int }
+data Plan { page_size: Size, writers: Writers, starts: Map<Int, Int>, bytes: Int }
 
-fn Plan.of(model: Model, written: Set<Int>, page_size: Size) -> Plan {
-  starts = model.layout(written, page_size)
+fn Plan.of(model: Model, writers: Writers, page_size: Size) -> Plan {
+  starts = model.layout(writers, page_size)
   bytes = starts.map((id, start) => start + model.bytes_of(id)).max() else 0
-  Plan { page_size, written, starts, bytes }
+  Plan { page_size, writers, starts, bytes }
 }
 
 fn expect_planned_pages(snapshot: Snapshot, pair: Pair, plan: Plan) {
@@ -226,7 +232,7 @@ fn Pair.copying_writes(self, position: Size, plan: Plan) -> List<CopyingWrite> {
       object: @refs[write.id],
       kind: kind_of(write.id),
       field: write.field,
-      was_rehearsed: plan.written.has(write.id),
+      was_rehearsed: plan.writers.has(write.id),
     })
   }
 
@@ -250,11 +256,21 @@ fn expected_report(team: [Pair], plan: Plan) -> Report {
 fn run_whole_life(seed: u32, rehearsals: [Rehearsal], work: [(u8, Step)]) {
   var rng = random.new(seed)
   page_size: PageSize = 64 << rng.below(4)
-  var loader = Loader { heap: Heap.new(page_size), rng }, written = Set<Int>()
+  var loader = Loader { heap: Heap.new(page_size), rng }, writers: Writers = Map()
   var bad_refs = List<(Ref, Problem)>()
   loader.load_more()
   for rehearsal in rehearsals {
-    written.add_all(rehearse(edit loader.heap, loader.model, rehearsal, edit bad_refs))
+    // Jobs that write nothing change nothing, but they make the others the 70th or the 200th.
+    if loader.rng.below(4) == 0 {
+      for n in 0..loader.rng.below(200) {
+        loader.heap.rehearse((edit _worker) => {}, job_name: "idle {n}")
+      }
+    }
+
+    for id in rehearse(edit loader.heap, loader.model, rehearsal, edit bad_refs) {
+      writers.get_or_insert(id, Set()).add(job_names[rehearsal.job])
+    }
+
     loader.compare()
     if rehearsal.then_loads { loader.load_more() }
   }
@@ -263,8 +279,8 @@ fn run_whole_life(seed: u32, rehearsals: [Rehearsal], work: [(u8, Step)]) {
   Loader { heap, model, .. } = take loader
   var snapshot = heap.arrange()
   var pairs = List.filled_by(3, _ => new_pair(snapshot.fork(), model, bad_refs))
-  expect_separate_pages(snapshot, pairs[0], written)
-  plan = Plan.of(model, written, page_size)
+  expect_separate_pages(snapshot, pairs[0], writers)
+  plan = Plan.of(model, writers, page_size)
   expect_planned_pages(snapshot, pairs[0], plan)
 
   for (who, step) in work {
@@ -316,6 +332,7 @@ test "a heap agrees with the model over long runs" {
   seed = each(0..40)
   var rng = random.new(1000 + seed)
   rehearsals = List.filled_by(1 + seed % 3, _ => Rehearsal {
+    job: rng.below(4),
     steps: List.filled_by(seed, _ => random_step(edit rng)),
     does_fail: rng.below(4) == 0,
     then_loads: rng.below(2) == 0,

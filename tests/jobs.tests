@@ -1,0 +1,91 @@
+// Named jobs on five small objects: the positions a, b, c and d, and the rate q.
+
+import forkheap { Heap, Snapshot, Worker }
+import ./fixtures { root }
+
+const object_names: List<Text> = ["a", "b", "c", "d", "q"]
+
+fn load(edit heap: Heap, numbers: Int = 3) {
+  for name in object_names {
+    kind = heap.kind(if name == "q" { "rate" } else { "position" })
+    heap.set_root(name, heap.allocate(kind, numbers: numbers))
+  }
+}
+
+fn write(edit worker: Worker, names: Str) {
+  for name in names.words() { worker.set_number(root(worker, name), 0, 1) }
+}
+
+fn rehearse(edit heap: Heap, job_name: Str, names: Str) {
+  heap.rehearse((edit worker) => write(edit worker, names), job_name)
+}
+
+fn east_and_west(numbers: Int = 3) -> Heap {
+  var heap = Heap.new(page_size: 64)
+  load(edit heap, numbers)
+  rehearse(edit heap, "east", "a c")
+  rehearse(edit heap, "west", "b d")
+  heap
+}
+
+// Lists the objects on each page by name, as in "q ac bd".
+fn pages(edit snapshot: Snapshot) -> Text {
+  worker = snapshot.fork()
+  var names = List<Text>.filled(snapshot.bytes().ceil_div(64), "")
+  for name in object_names {
+    if worker.root(name) is some(object) { names[snapshot.pages_of(object).first].add(name) }
+  }
+
+  names.join(" ")
+}
+
+fn copies(edit snapshot: Snapshot, names: Str) -> Int {
+  var worker = snapshot.fork()
+  write(edit worker, names)
+  worker.pages_copied()
+}
+
+test "each job's objects lie together, whichever is rehearsed first" {
+  var jobs: List<(Text, Text)> = [("east", "a c"), ("west", "b d")]
+  if each(false, true) { jobs.reverse() }
+  var heap = Heap.new(page_size: 64)
+  load(edit heap)
+  for (job_name, names) in jobs { rehearse(edit heap, job_name, names) }
+
+  var snapshot = heap.arrange()
+  expect snapshot.bytes() == 192 and pages(edit snapshot) == "q ac bd"
+  expect copies(edit snapshot, "a c") == 1 and copies(edit snapshot, "b d") == 1
+}
+
+test "rehearsals with no name, or an empty one, are one job" {
+  var heap = Heap.new(page_size: 64)
+  load(edit heap)
+  heap.rehearse((edit worker) => write(edit worker, "a c"))
+  if each(false, true) { rehearse(edit heap, "idle", "") }
+  rehearse(edit heap, "", "b d")
+
+  var snapshot = heap.arrange()
+  expect snapshot.bytes() == 192 and pages(edit snapshot) == "q ab cd"
+  expect copies(edit snapshot, "a c") == 2 and copies(edit snapshot, "b d") == 2
+}
+
+data OutOfPaper {}
+
+test "an object with two writers is in neither's own group, even if one's rehearsal failed" {
+  (numbers, bytes, expected) = each((3, 192, "q ab cd"), (7, 320, "q a b d c"))
+  var heap = east_and_west(numbers)
+  expect heap.rehearse((edit worker) => {
+    write(edit worker, "a")
+    fail OutOfPaper {}
+  }, job_name: "west") fails OutOfPaper {}
+
+  var snapshot = heap.arrange()
+  expect snapshot.bytes() == bytes and pages(edit snapshot) == expected
+}
+
+test "groups go in the order of their earliest objects that are kept" {
+  var heap = east_and_west()
+  heap.set_root("a", none)
+  var snapshot = heap.arrange()
+  expect snapshot.bytes() == 160 and pages(edit snapshot) == "q bd c"
+}
