@@ -77,12 +77,13 @@ spec fn is_planned(blocks: [Block], written_start: Int) -> Bool {
 internal fn compact(
   edit words: List<Int>,
   edit roots: Map<Text, Size>,
-  jobs: Jobs,
+  edit jobs: Jobs,
   shift: PageShift,
   edit layout: ProofOnly<List<Object>>,
 ) -> Size {
   spec heap = Memory { words: old words, layout: old layout }
-  spec is_sound = heap.is_sound() and heap.has_roots(old roots) and heap.has_starts(jobs.rehearsed)
+  spec is_sound =
+    heap.is_sound() and heap.has_roots(old roots) and heap.has_starts(old jobs.rehearsed)
   claim if is_sound {
     Memory { words, layout }.is_sound() and Memory { words, layout }.has_roots(roots)
   }
@@ -99,10 +100,11 @@ internal fn compact(
   var blocks = List.filled(loaded_size.ceil_div(64), Block {})
   mark_reachable(roots, words, edit blocks, layout)
   mark_written(jobs.rehearsed, words, edit blocks, layout)
+  mark_written(jobs.declared_objects(words), words, edit blocks, layout)
   Area { start: written_start, end } = plan_moves(edit blocks, shift)
 
   // With no names there's just one group, and the blocks already say where its objects go.
-  var members = if jobs.has_names() { list_members(words, blocks, jobs) } else { [] }
+  var members = if jobs.has_names() { list_members(words, blocks, edit jobs) } else { [] }
   _ = lay_out(edit members, written_start)
   grouped = MemberIndex.new(members)
   move_objects(edit words, blocks, grouped, written_start, end, layout)
@@ -309,12 +311,13 @@ fn plan_moves(edit blocks: [Block], shift: PageShift) -> Area {
 }
 
 // Lists the written objects that are kept, in the order of loading.
-fn list_members(words: [Int], blocks: [Block], jobs: Jobs) -> List<Member> {
+fn list_members(words: [Int], blocks: [Block], edit jobs: Jobs) -> List<Member> {
   var members = List<Member>(), at = 0
   while at < words.size {
     if is_written(blocks, at) {
       header = Header.of_word(words[at])
-      members.push(Member { from: at, size: u32(header.size()), writers: jobs.rehearsers_of(at) })
+      writers = jobs.writers_of(at, header.kind)
+      members.push(Member { from: at, size: u32(header.size()), writers })
       at += header.size()
     } else {
       at += if blocks[at / 64].written == 0 { 64 - at % 64 } else { 1 }

@@ -48,8 +48,8 @@ pub unique type Heap {
   }
   claim every pub method except [set_root] { identical(@roots, old @roots) }
   claim every pub method except [allocate, set_number, set_ref] { @words == old @words }
-  // Only a rehearsal makes an object written.
-  claim every pub method except [rehearse] { identical(@jobs, old @jobs) }
+  // Only a rehearsal or a declaration makes an object written.
+  claim every pub method except [rehearse, declare_writes] { identical(@jobs, old @jobs) }
   // It stays sound, and its Refs stay genuine.
   claim every pub method except [set_number, set_ref, set_root, rehearse] {
     if (old self).is_sound() { @is_sound() }
@@ -254,6 +254,16 @@ pub fn Heap.rehearse<E>(edit self, job: fn(edit Worker) fails E, job_name: Str =
   if take failure is some(e) { fail e }
 }
 
+// Declares that a job writes every object of this kind, whether it's loaded before or after. They
+// then count as written in that job's rehearsal. It doesn't keep them alive.
+pub fn Heap.declare_writes(edit self, kind: Kind, job_name: Str = "") fails Problem {
+  claim succeeds == (kind.heap == @stamp.owner)
+  claim if fails { identical(self, old self) }
+
+  if kind.heap != @stamp.owner { fail :foreign_kind }
+  @jobs.declare(job_name, kind.number)
+}
+
 // Ends the loading, and returns the snapshot that workers are cloned from. It drops what no root
 // leads to, and puts the written objects on pages of their own, with those that have the same
 // writers side by side. Every Ref from before is then stale, so workers start from the roots.
@@ -281,7 +291,7 @@ pub fn Heap.arrange(take self) -> Snapshot {
   }
 
   written_start =
-    compactor.compact(edit @words, edit @roots, @jobs, page_shift(@page_size), edit @layout)
+    compactor.compact(edit @words, edit @roots, edit @jobs, page_shift(@page_size), edit @layout)
   (words, roots) = (Frozen.of(@words.take()), Frozen.of(replace(edit @roots, Map())))
   stamp = Stamp { ..@stamp, moves: @stamp.moves + 1 }
   Snapshot { image: @image(words, roots, stamp, written_start), worker_count: @worker_count }

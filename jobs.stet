@@ -2,6 +2,7 @@
 
 import bitset { BitSet }
 import ./job_sets { JobNumber, JobSet, JobSets, first_job_only, no_jobs }
+import ./objects { Header, KindNumber }
 
 const unnamed_job = 0
 
@@ -14,6 +15,8 @@ internal type Jobs {
   // Whose rehearsals those were. An object that's left out was written by the unnamed job alone, so
   // a heap that names no job keeps nothing here.
   rehearsers: Map<Size, JobSet> = Map(),
+  // The jobs that have declared each kind, up to the last kind that any has.
+  declarers: List<JobSet> = [],
 }
 
 internal fn Jobs.new() -> Jobs { Jobs {} }
@@ -33,7 +36,35 @@ internal fn Jobs.add_rehearsal(edit self, name: Str, written: BitSet) {
   @rehearsed.add_all(written)
 }
 
-internal fn Jobs.rehearsers_of(self, address: Size) -> JobSet {
+// Notes that this job writes every object of this kind.
+internal fn Jobs.declare(edit self, name: Str, kind: KindNumber) {
+  job = @sets.only(number_or_add(edit @numbers, name))
+  @declarers.grow_to(kind + 1, no_jobs)
+  @declarers[kind] = @sets.union(@declarers[kind], job)
+}
+
+// Returns the addresses of the objects whose kinds have been declared.
+internal fn Jobs.declared_objects(self, words: [Int]) -> BitSet {
+  var declared = BitSet.new(), at = 0
+  if @declarers.is_empty() { return declared }
+  while at < words.size {
+    header = Header.of_word(words[at])
+    if @declarers_of(header.kind) != no_jobs { declared.add(at) }
+    at += header.size()
+  }
+
+  declared
+}
+
+// Returns the jobs that wrote an object in rehearsal, or declared its kind.
+internal fn Jobs.writers_of(edit self, address: Size, kind: KindNumber) -> JobSet {
+  (rehearsers, declarers) = (@rehearsers_of(address), @declarers_of(kind))
+  @sets.union(rehearsers, declarers)
+}
+
+fn Jobs.declarers_of(self, kind: KindNumber) -> JobSet { @declarers.get(kind) else no_jobs }
+
+fn Jobs.rehearsers_of(self, address: Size) -> JobSet {
   if @rehearsed.has(address) { @rehearsers.get(address) else first_job_only } else { no_jobs }
 }
 

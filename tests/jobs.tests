@@ -89,3 +89,47 @@ test "groups go in the order of their earliest objects that are kept" {
   var snapshot = heap.arrange()
   expect snapshot.bytes() == 160 and pages(edit snapshot) == "q bd c"
 }
+
+// The audit declares the positions before there are any, and the last position is garbage.
+fn east_and_audit() -> Heap {
+  var heap = Heap.new(page_size: 64)
+  heap.declare_writes(heap.kind("position"), "audit")
+  load(edit heap)
+  _ = heap.allocate(heap.kind("position"), numbers: 3)
+  rehearse(edit heap, "east", "a c")
+  heap
+}
+
+test "a declared kind counts as written, however often it's declared, and isn't kept alive" {
+  var heap = east_and_audit()
+  if each(false, true) { heap.declare_writes(heap.kind("position"), "audit") }
+  var snapshot = heap.arrange()
+  expect snapshot.bytes() == 192 and pages(edit snapshot) == "q ac bd"
+}
+
+test "what a job declares and what it rehearses are one group" {
+  job_name = each("", "audit")
+  var heap = Heap.new(page_size: 64)
+  load(edit heap)
+  rehearse(edit heap, job_name, "a")
+  rehearse(edit heap, "west", "b d")
+  heap.declare_writes(heap.kind("rate"), job_name)
+  var snapshot = heap.arrange()
+  expect pages(edit snapshot) == "c aq bd"
+}
+
+test "a kind can be declared on a heap that names no job" {
+  var heap = Heap.new(page_size: 64)
+  load(edit heap)
+  heap.declare_writes(heap.kind("position"))
+  var snapshot = heap.arrange()
+  expect pages(edit snapshot) == "q ab cd"
+}
+
+test "neither an idle job nor a refused declaration moves anything" {
+  var heap = east_and_west(), other = east_and_west()
+  rehearse(edit heap, "idle", "")
+  expect heap.declare_writes(other.kind("rate"), "north") fails :foreign_kind
+  var snapshot = heap.arrange()
+  expect snapshot.bytes() == 192 and pages(edit snapshot) == "q ac bd"
+}

@@ -187,6 +187,15 @@ fn rehearse(
   written
 }
 
+// Sometimes declares a kind or two, each for any job, and notes each as (kind, job).
+fn declare_some(edit loader: Loader, edit declared: List<(Text, Text)>) {
+  while loader.rng.below(3) == 0 {
+    (kind, job_name) = (kind_of(loader.rng.below(23)), job_names[loader.rng.below(job_names.size)])
+    loader.heap.declare_writes(loader.heap.kind(kind), job_name)
+    declared.push((kind, job_name))
+  }
+}
+
 fn expect_separate_pages(snapshot: Snapshot, pair: Pair, writers: Writers) {
   var page_is_written = Map<Int, Bool>()
   for id in pair.shared {
@@ -257,7 +266,8 @@ fn run_whole_life(seed: u32, rehearsals: [Rehearsal], work: [(u8, Step)]) {
   var rng = random.new(seed)
   page_size: PageSize = 64 << rng.below(4)
   var loader = Loader { heap: Heap.new(page_size), rng }, writers: Writers = Map()
-  var bad_refs = List<(Ref, Problem)>()
+  var bad_refs = List<(Ref, Problem)>(), declared = List<(Text, Text)>()
+  declare_some(edit loader, edit declared)
   loader.load_more()
   for rehearsal in rehearsals {
     // Jobs that write nothing change nothing, but they make the others the 70th or the 200th.
@@ -271,8 +281,15 @@ fn run_whole_life(seed: u32, rehearsals: [Rehearsal], work: [(u8, Step)]) {
       writers.get_or_insert(id, Set()).add(job_names[rehearsal.job])
     }
 
+    declare_some(edit loader, edit declared)
     loader.compare()
     if rehearsal.then_loads { loader.load_more() }
+  }
+
+  for (kind, job_name) in declared {
+    for id in 0..loader.refs.size {
+      if kind_of(id) == kind { writers.get_or_insert(id, Set()).add(job_name) }
+    }
   }
 
   bad_refs.append(loader.refs.map(ref => (ref, Problem.stale_ref)))
