@@ -10,7 +10,7 @@
 part proofs/marking, proofs/moving, proofs/planning
 
 import bitset { BitSet }
-import ./groups { Member, MemberIndex, lay_out }
+import ./groups { Group, Member, MemberIndex, lay_out }
 import ./jobs { Jobs }
 import ./memory { Memory, Object }
 import ./moves { Moves, moving_keeps_sound }
@@ -72,15 +72,17 @@ spec fn is_planned(blocks: [Block], written_start: Int) -> Bool {
   }
 }
 
-// Returns the address at which the written objects now start, which is the end of the heap if there
-// are none.
+// The written objects start at the end of the heap if there are none. Their groups are only listed
+// if some job has a name.
+internal data Arrangement { written_start: Size, groups: List<Group> }
+
 internal fn compact(
   edit words: List<Int>,
   edit roots: Map<Text, Size>,
   edit jobs: Jobs,
   shift: PageShift,
   edit layout: ProofOnly<List<Object>>,
-) -> Size {
+) -> Arrangement {
   spec heap = Memory { words: old words, layout: old layout }
   spec is_sound =
     heap.is_sound() and heap.has_roots(old roots) and heap.has_starts(old jobs.rehearsed)
@@ -92,7 +94,7 @@ internal fn compact(
     any moves: Moves {
       moves.turns(heap, Memory { words, layout })
         and moves.carries(old roots, roots)
-        and moves.separates(heap, jobs.rehearsed, result, word_bytes << shift)
+        and moves.separates(heap, jobs.rehearsed, result.written_start, word_bytes << shift)
     }
   }
 
@@ -105,7 +107,7 @@ internal fn compact(
 
   // With no names there's just one group, and the blocks already say where its objects go.
   var members = if jobs.has_names() { list_members(words, blocks, edit jobs) } else { [] }
-  _ = lay_out(edit members, written_start)
+  groups = lay_out(edit members, written_start)
   grouped = MemberIndex.new(members)
   move_objects(edit words, blocks, grouped, written_start, end, layout)
   for _, edit root in roots { root = new_address(blocks, grouped, root) }
@@ -121,7 +123,7 @@ internal fn compact(
 
   // Shrinking copies the list, so it's only worth the peak in memory if most of it was garbage.
   if words.size < loaded_size / 2 { words.shrink_to_fit() }
-  written_start
+  Arrangement { written_start, groups }
 }
 
 // Marking mostly waits for memory. So each target is prefetched and put in a short queue, and only

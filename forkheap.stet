@@ -3,19 +3,21 @@
 pub module
 
 import clock { random_id }
-import ./compactor
+import ./compactor { Arrangement }
 import ./jobs { Jobs }
 import ./memory { Memory, Object, has_added, has_set_root, with_object }
 import ./moves { Moves }
 import ./objects { Header, KindNumber, Stamp, append_object, no_object, word_bytes }
 import ./pages { page_shift }
 import ./report { has_page }
+import ./roster { Job, Roster }
 import ./worker { Image }
 
 pub type Worker = worker.Worker
 pub type Collection = worker.Collection
 pub type Report = report.Report
 pub type CopyingWrite = report.CopyingWrite
+pub type InRehearsal = report.InRehearsal
 pub type PageSize = pages.PageSize
 pub type Ref = objects.Ref
 pub type Field = objects.Field
@@ -290,11 +292,13 @@ pub fn Heap.arrange(take self) -> Snapshot {
     }
   }
 
-  written_start =
+  Arrangement { written_start, groups } =
     compactor.compact(edit @words, edit @roots, edit @jobs, page_shift(@page_size), edit @layout)
   (words, roots) = (Frozen.of(@words.take()), Frozen.of(replace(edit @roots, Map())))
   stamp = Stamp { ..@stamp, moves: @stamp.moves + 1 }
-  Snapshot { image: @image(words, roots, stamp, written_start), worker_count: @worker_count }
+  image = @image(words, roots, stamp, written_start)
+  roster = Frozen.of((take @jobs).into_roster(groups))
+  Snapshot { image, roster, worker_count: @worker_count }
 }
 
 fn Heap.image(
@@ -332,7 +336,7 @@ inline fn Heap.address_of_field(self, object: Ref, field: Field) -> Size fails P
 }
 
 // An arranged heap, which never changes. Its memory lasts until it and all its workers are dropped.
-pub unique type Snapshot { image: Image, worker_count: Size }
+pub unique type Snapshot { image: Image, roster: Frozen<Roster>, worker_count: Size }
 
 // Clones a worker, which starts out sharing every page.
 pub fn Snapshot.fork(edit self) -> Worker {
@@ -342,10 +346,31 @@ pub fn Snapshot.fork(edit self) -> Worker {
   claim result.shared_stamp == @image.stamp
 
   // No earlier worker's writes show in it.
-  claim result.starts_from(@image)
+  claim result.starts_from(@image) and result.job is none
 
   @worker_count += 1
   Worker.new(@image, @worker_count)
+}
+
+// Clones a worker for a job that was rehearsed or declared, or for no job if the name is empty. The
+// job only shows in reports, so the worker can still read and write anything.
+pub fn Snapshot.fork_for(edit self, job_name: Str) -> Worker fails Problem {
+  claim succeeds == (job_name.is_empty() or @roster.numbers.has(job_name))
+  claim if fails { identical(self, old self) }
+  claim identical(@image, old @image) and identical(@roster, old @roster)
+
+  // Apart from its job, it's the worker that `fork` would have made.
+  claim if succeeds {
+    @worker_count == old @worker_count + 1
+      and result.private_stamp.owner == @image.stamp.owner + @worker_count
+      and result.shared_stamp == @image.stamp
+      and result.starts_from(@image)
+  }
+
+  if job_name.is_empty() { return @fork() }
+  number: Size = @roster.numbers.get(job_name) else fail :unknown_job
+  @worker_count += 1
+  Worker.new(@image, @worker_count, Job { name: job_name, number, roster: @roster })
 }
 
 // Reports on these workers together.
@@ -385,7 +410,8 @@ pub fn Snapshot.report(self, workers: [Worker]) -> Report fails Problem {
   }
 
   page_size = word_bytes << @image.shift
-  Report.of(workers.size, page_size, @bytes().ceil_div(page_size), writes)
+  has_jobs = workers.any(member => member.job is not none)
+  Report.of(workers.size, has_jobs, page_size, @bytes().ceil_div(page_size), writes)
 }
 
 spec fn is_copied_by(workers: [Worker], page: Int) -> Bool {

@@ -1,8 +1,10 @@
 // A heap's jobs, and which of them write each object.
 
 import bitset { BitSet }
+import ./groups { Group }
 import ./job_sets { JobNumber, JobSet, JobSets, first_job_only, no_jobs }
 import ./objects { Header, KindNumber }
+import ./roster { Roster }
 
 const unnamed_job = 0
 
@@ -60,6 +62,11 @@ internal fn Jobs.declared_objects(self, words: [Int]) -> BitSet {
 internal fn Jobs.writers_of(edit self, address: Size, kind: KindNumber) -> JobSet {
   (rehearsers, declarers) = (@rehearsers_of(address), @declarers_of(kind))
   @sets.union(rehearsers, declarers)
+}
+
+// Keeps just what reports need, once the objects have been put in these groups.
+internal fn Jobs.into_roster(take self, take groups: List<Group>) -> Roster {
+  Roster { numbers: take @numbers, sets: take @sets, groups }
 }
 
 fn Jobs.declarers_of(self, kind: KindNumber) -> JobSet { @declarers.get(kind) else no_jobs }

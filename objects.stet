@@ -28,6 +28,7 @@ pub type Problem =
   | no_such_field(Field)
   | bad_field_count(Int)
   | too_many_kinds
+  | unknown_job
 
 Problem is Shown {
   fn text(self) -> Text {
@@ -41,6 +42,7 @@ Problem is Shown {
       :no_such_field(:number(index)) => "the object has no number {index}"
       :bad_field_count(count) => "a count of fields must be from 0 to {max_fields}, not {count}"
       :too_many_kinds => "a heap can have at most {max_kinds} kinds"
+      :unknown_job => "no job of that name was rehearsed or declared"
     }
   }
 }

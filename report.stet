@@ -12,8 +12,23 @@ pub data CopyingWrite {
   object: Ref,
   kind: Text,
   field: Field,
-  // False if the object was quiet in rehearsal, which means that the rehearsal missed this write.
+  // False if the object has no writers, so every rehearsal and declaration missed this write.
   was_rehearsed: Bool,
+  // The job that the worker was cloned for.
+  job: Text? = none,
+  // True if the object has writers, and the worker has a job that isn't among them.
+  is_for_other_job: Bool = false,
+}
+
+pub table InRehearsal | words: Str {
+  quiet               | "quiet"
+  other_job           | "other job"
+  written             | "written"
+}
+
+// What the rehearsals and declarations had to say about this write.
+pub fn CopyingWrite.in_rehearsal(self) -> InRehearsal {
+  if not @was_rehearsed { :quiet } else if @is_for_other_job { :other_job } else { :written }
 }
 
 pub data Report {
@@ -25,6 +40,8 @@ pub data Report {
   // A page counts once for each worker that copied it, and has a write for each.
   pages_copied: Size,
   writes: List<CopyingWrite>,
+  // True if any of the workers has a job, even one that copied no page.
+  has_jobs: Bool = false,
 }
 
 internal spec fn has_page(writes: [CopyingWrite], page: Int) -> Bool {
@@ -37,6 +54,7 @@ internal spec fn count_unwritten(pages: Int, writes: [CopyingWrite]) -> Int {
 
 internal fn Report.of(
   workers: Size,
+  has_jobs: Bool,
   page_size: Size,
   pages: Size,
   take writes: List<CopyingWrite>,
@@ -44,7 +62,7 @@ internal fn Report.of(
   require every write in writes { write.page < pages }
   claim result.writes == old writes and result.pages_copied == result.writes.size
   claim result.workers == workers and result.page_size == page_size and result.pages == pages
-  claim result.pages_shared == count_unwritten(pages, result.writes)
+  claim result.pages_shared == count_unwritten(pages, result.writes) and result.has_jobs == has_jobs
 
   var copied = BitSet.new(), pages_shared = pages
   for done, write in writes {
@@ -60,7 +78,7 @@ internal fn Report.of(
     if copied.add(write.page) { pages_shared -= 1 }
   }
 
-  Report { workers, page_size, pages, pages_shared, pages_copied: writes.size, writes }
+  Report { workers, page_size, pages, pages_shared, pages_copied: writes.size, writes, has_jobs }
 }
 
 // Shows the totals, and then the writes in groups, costliest first.
@@ -72,35 +90,43 @@ Report is Shown {
         + "Pages copied: {@pages_copied.with_commas()}"
     if @writes.is_empty() { return totals }
 
-    var rows: List<List<Text>> = [["Copies", "Kind", "Fields", "In rehearsal"]]
+    var rows: List<List<Text>> = [["Copies", "Job", "Kind", "Fields", "In rehearsal"]]
     for cause in causes_of(@writes) { rows.push(cause.row()) }
+    if not @has_jobs {
+      for edit row in rows { _ = row.remove(1) }
+    }
+
     "{totals}\n{unicode.format_table(rows, [:right]).trim_end()}"
   }
 }
 
-// The writes to one kind's references, or to its numbers. They aren't split by field, since a table
-// would then take a row for each of its pages.
+// One job's writes to one kind's references, or to its numbers. They aren't split by field, since a
+// table would then take a row for each of its pages.
 type Cause {
+  job: Str,
   kind: Str,
   part: Str,
-  was_rehearsed: Bool,
+  in_rehearsal: InRehearsal,
   lowest: Int,
   highest: Int,
   copies: Size = 0,
 }
 
 fn causes_of(writes: [CopyingWrite]) -> List<Cause> {
-  var causes = Map<(Str, Str, Bool), Cause>()
+  var causes = Map<(Str, Str, Str, InRehearsal), Cause>()
   for write in writes {
     (part, index) = match write.field {
       :ref(at) => ("ref", at)
       :number(at) => ("number", at)
     }
 
-    edit cause = causes.get_or_insert((write.kind, part, write.was_rehearsed), Cause {
+    job: Str = write.job else ""
+    in_rehearsal = write.in_rehearsal()
+    edit cause = causes.get_or_insert((job, write.kind, part, in_rehearsal), Cause {
+      job,
       kind: write.kind,
       part,
-      was_rehearsed: write.was_rehearsed,
+      in_rehearsal,
       lowest: index,
       highest: index,
     })
@@ -120,5 +146,6 @@ fn Cause.row(self) -> List<Text> {
     "{@part}s {@lowest} to {@highest}"
   }
 
-  [@copies.with_commas(), @kind, fields, if @was_rehearsed { "written" } else { "quiet" }]
+  job = if @job.is_empty() { "-" } else { @job }
+  [@copies.with_commas(), job, @kind, fields, @in_rehearsal.words]
 }

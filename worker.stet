@@ -12,6 +12,7 @@ import ./objects {
 import ./pages { Fault, PageShift, Pages }
 import ./report { CopyingWrite, Report, has_page }
 import ./roots { Roots }
+import ./roster { Job }
 
 // What a worker inherits from the heap.
 internal data Image {
@@ -45,6 +46,8 @@ pub unique type Worker {
   roots: Roots,
   written_start: Size,
   kind_names: Frozen<List<Text>>,
+  // Only reports look at this.
+  internal readonly job: Job?,
 }
   claim @private_stamp.owner != @shared_stamp.owner
   // Nothing that a worker does changes the memory that the others read.
@@ -145,7 +148,7 @@ internal spec fn Worker.starts_from(self, image: Image) -> Bool {
 }
 
 // Each worker of one heap needs a different number.
-internal fn Worker.new(image: Image, number: Size) -> Worker {
+internal fn Worker.new(image: Image, number: Size, take job: Job? = none) -> Worker {
   require number > 0
   claim result.shared_stamp == image.stamp
   claim result.private_stamp.owner == image.stamp.owner + number
@@ -159,6 +162,7 @@ internal fn Worker.new(image: Image, number: Size) -> Worker {
     roots: Roots.new(image.roots),
     written_start: image.written_start,
     kind_names: image.kind_names,
+    job,
   }
 }
 
@@ -374,7 +378,7 @@ pub fn Worker.report(self) -> Report {
   claim result.pages_shared
     == range_list(0, @pages.count()).count(page => not @pages.is_copied(page))
 
-  Report.of(1, word_bytes << @pages.shift, @pages.count(), @copying_writes(0))
+  Report.of(1, @job is not none, word_bytes << @pages.shift, @pages.count(), @copying_writes(0))
 }
 
 internal fn Worker.is_clone_of(self, image: Image) -> Bool { @shared_stamp == image.stamp }
@@ -388,13 +392,16 @@ internal fn Worker.copying_writes(self, position: Size) -> List<CopyingWrite> {
 
   @pages.faults.map(fault => {
     header = Header.of_word(@pages.shared[fault.object])
+    was_rehearsed = fault.object >= @written_start
     CopyingWrite {
       worker: position,
       page: fault.address >> @pages.shift,
       object: @ref_to(fault.object),
       kind: @kind_names[header.kind],
       field: header.field_at(fault.address - fault.object),
-      was_rehearsed: fault.object >= @written_start,
+      was_rehearsed,
+      job: @job?.name,
+      is_for_other_job: was_rehearsed and @job is some(job) and not job.writes(fault.object),
     }
   })
 }

@@ -126,10 +126,90 @@ test "a kind can be declared on a heap that names no job" {
   expect pages(edit snapshot) == "q ab cd"
 }
 
-test "neither an idle job nor a refused declaration moves anything" {
+test "an idle job moves nothing but is known, and a refused declaration changes nothing" {
   var heap = east_and_west(), other = east_and_west()
   rehearse(edit heap, "idle", "")
   expect heap.declare_writes(other.kind("rate"), "north") fails :foreign_kind
   var snapshot = heap.arrange()
   expect snapshot.bytes() == 192 and pages(edit snapshot) == "q ac bd"
+  expect snapshot.fork_for("idle").report().has_jobs
+  expect snapshot.fork_for(each("north", "East", "east ")) fails :unknown_job
+  expect not snapshot.fork_for("").report().has_jobs
+}
+
+fn work(edit snapshot: Snapshot, job_name: Str, names: Str) -> Worker {
+  var worker = snapshot.fork_for(job_name)
+  write(edit worker, names)
+  worker
+}
+
+test "a declared object is written for its job, and another job's for the rest" {
+  var snapshot = east_and_audit().arrange()
+  report = snapshot.report([work(edit snapshot, "audit", "b"), work(edit snapshot, "east", "b")])
+  expect report.writes.map(line => line.in_rehearsal()) == [:written, :other_job]
+  expect report.writes.map(line => line.job) == ["audit", "east"]
+  expect report.writes.all(line => line.was_rehearsed)
+}
+
+test "a report splits its rows by job, and by what the rehearsals said" {
+  var snapshot = east_and_west().arrange()
+  team = [
+    work(edit snapshot, "east", "a b q"),
+    work(edit snapshot, "west", "b d"),
+    work(edit snapshot, "", "d"),
+  ]
+
+  expect "{snapshot.report(team)}" == """
+    3 workers, pages of 64 bytes
+    Pages shared: 0 of 3
+    Pages copied: 5
+    Copies  Job   Kind      Fields    In rehearsal
+         1  east  position  number 0  written
+         1  east  position  number 0  other job
+         1  east  rate      number 0  quiet
+         1  west  position  number 0  written
+         1  -     position  number 0  written
+    """
+  expect "{snapshot.report(team[2..])}" == """
+    1 worker, pages of 64 bytes
+    Pages shared: 2 of 3
+    Pages copied: 1
+    Copies  Kind      Fields    In rehearsal
+         1  position  number 0  written
+    """
+}
+
+test "a worker that has a job brings the column, even if it copied nothing" {
+  var snapshot = east_and_west().arrange()
+  report = snapshot.report([work(edit snapshot, "", "d"), snapshot.fork_for("east")])
+  expect "{report}".lines()[3..].join("\n") == """
+    Copies  Job  Kind      Fields    In rehearsal
+         1  -    position  number 0  written
+    """
+}
+
+test "one job's workers share a row, and a job named - doesn't share one with no job" {
+  var heap = east_and_west()
+  rehearse(edit heap, "-", "a c")
+  var snapshot = heap.arrange()
+  team = ["-", "", "east", "east"].map(job_name => work(edit snapshot, job_name, "a"))
+  expect "{snapshot.report(team)}".lines()[3..].join("\n") == """
+    Copies  Job   Kind      Fields    In rehearsal
+         2  east  position  number 0  written
+         1  -     position  number 0  written
+         1  -     position  number 0  written
+    """
+}
+
+test "a rehearsal's own report is the same whether or not it names its job" {
+  var heap = east_and_west()
+  heap.rehearse((edit worker) => {
+    write(edit worker, "b q")
+    expect worker.report().writes.all(line => line.job is none)
+    expect "{worker.report()}".lines()[3..].join("\n") == """
+      Copies  Kind      Fields    In rehearsal
+           1  position  number 0  written
+           1  rate      number 0  written
+      """
+  }, job_name: each("", "east"))
 }

@@ -33,6 +33,7 @@ type Writers = Map<Int, Set<Text>>
 // A worker beside its model, with the Ref of each object that it can still use.
 type Pair {
   worker: Worker,
+  job_name: Text = "",
   model: Model,
   shared: List<Int>,
   refs: Map<Int, Ref> = Map(),
@@ -162,6 +163,24 @@ fn new_pair(take worker: Worker, model: Model, bad_refs: [(Ref, Problem)]) -> Pa
   pair
 }
 
+// Clones a worker for the job, or else for none, after checking that an unknown one is refused.
+fn pair_for(
+  edit snapshot: Snapshot,
+  job_name: Str,
+  is_known: Bool,
+  model: Model,
+  bad_refs: [(Ref, Problem)],
+) -> Pair {
+  if not is_known {
+    expect snapshot.fork_for(job_name) fails :unknown_job
+    return new_pair(snapshot.fork(), model, bad_refs)
+  }
+
+  var pair = new_pair(snapshot.fork_for(job_name), model, bad_refs)
+  pair.job_name = job_name
+  pair
+}
+
 // Returns the ids of the objects that it wrote. A Pair owns its worker, so the rehearsal's is
 // swapped with a spare one while it runs.
 fn rehearse(
@@ -242,6 +261,10 @@ fn Pair.copying_writes(self, position: Size, plan: Plan) -> List<CopyingWrite> {
       kind: kind_of(write.id),
       field: write.field,
       was_rehearsed: plan.writers.has(write.id),
+      job: if @job_name == "" { none } else { @job_name },
+      is_for_other_job: @job_name != ""
+        and plan.writers.get(write.id) is some(writers)
+        and not writers.has(@job_name),
     })
   }
 
@@ -259,6 +282,7 @@ fn expected_report(team: [Pair], plan: Plan) -> Report {
     pages_shared: pages.count(page => writes.all(write => write.page != page)),
     pages_copied: writes.size,
     writes,
+    has_jobs: team.any(pair => pair.job_name != ""),
   }
 }
 
@@ -295,7 +319,14 @@ fn run_whole_life(seed: u32, rehearsals: [Rehearsal], work: [(u8, Step)]) {
   bad_refs.append(loader.refs.map(ref => (ref, Problem.stale_ref)))
   Loader { heap, model, .. } = take loader
   var snapshot = heap.arrange()
-  var pairs = List.filled_by(3, _ => new_pair(snapshot.fork(), model, bad_refs))
+  var pairs = List.filled_by(3, n => {
+    job_name = job_names[(Int(seed) + n) % job_names.size]
+    is_known = job_name == ""
+      or rehearsals.any(rehearsal => job_names[rehearsal.job] == job_name)
+      or declared.any(((_, declarer)) => declarer == job_name)
+    pair_for(edit snapshot, job_name, is_known, model, bad_refs)
+  })
+
   expect_separate_pages(snapshot, pairs[0], writers)
   plan = Plan.of(model, writers, page_size)
   expect_planned_pages(snapshot, pairs[0], plan)
