@@ -9,7 +9,7 @@
 
 part proofs/marking, proofs/moving, proofs/planning
 
-import bitset { BitSet }
+import ./addresses { AddressSet, chunk_size }
 import ./groups { Group, Member, MemberIndex, lay_out }
 import ./jobs { Jobs }
 import ./memory { Memory, Object }
@@ -204,7 +204,7 @@ inline fn mark(
 }
 
 fn mark_written(
-  written: BitSet,
+  written: AddressSet,
   words: [Int],
   edit blocks: [Block],
   layout: ProofOnly<List<Object>>,
@@ -214,32 +214,33 @@ fn mark_written(
   spec is_sound = heap.is_sound() and marks_whole_objects(sorts, heap) and heap.has_starts(written)
   claim if is_sound {
     every at, sort in sorts_of(blocks) {
-      sort
-        == if is_marked(sorts, at) and written.has(layout[at].start) { :written } else { sorts[at] }
+      sort == with_write(sorts[at], written.has(start_of(layout, at)))
     }
   }
 
-  for address in written.iter() {
+  for n, chunk in written.chunks {
     invariant if is_sound {
       every at, sort in sorts_of(blocks) {
-        sort
-          == if is_marked(sorts, at)
-              and written.has(layout[at].start)
-              and not _rest.has(layout[at].start) {
-                :written
-              } else {
-                sorts[at]
-              }
+        start = start_of(layout, at)
+        sort == with_write(sorts[at], written.has(start) and start / chunk_size < n)
       }
     }
 
-    if not is_live(blocks, address) { continue }
-    mark_words(
-      edit blocks,
-      address,
-      address + Header.of_word(words[address]).size(),
-      are_written: true,
-    )
+    for offset in chunk.iter() {
+      invariant if is_sound {
+        every at, sort in sorts_of(blocks) {
+          start = start_of(layout, at)
+          is_done = start / chunk_size < n
+            or (start / chunk_size == n and not _rest.has(start % chunk_size))
+          sort == with_write(sorts[at], written.has(start) and is_done)
+        }
+      }
+
+      address = n * chunk_size + offset
+      if not is_live(blocks, address) { continue }
+      end = address + Header.of_word(words[address]).size()
+      mark_words(edit blocks, address, end, are_written: true)
+    }
   }
 }
 
@@ -429,7 +430,7 @@ inline fn mend_refs(
 }
 
 inline fn new_address(blocks: [Block], grouped: MemberIndex, address: Size) -> Size {
-  if is_written(blocks, address) and not grouped.members.is_empty() {
+  if not grouped.members.is_empty() and is_written(blocks, address) {
     grouped.new_address(address)
   } else {
     counted_address(blocks, address)

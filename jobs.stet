@@ -1,6 +1,6 @@
 // A heap's jobs, and which of them write each object.
 
-import bitset { BitSet }
+import ./addresses { AddressSet, chunk_size }
 import ./groups { Group }
 import ./job_sets { JobNumber, JobSet, JobSets, first_job_only, no_jobs }
 import ./objects { Header, KindNumber }
@@ -13,7 +13,7 @@ internal type Jobs {
   numbers: Map<Text, JobNumber> = Map(),
   sets: JobSets = JobSets.new(),
   // The addresses of the objects that any rehearsal has written.
-  internal readonly rehearsed: BitSet = BitSet.new(),
+  internal readonly rehearsed: AddressSet = AddressSet.new(),
   // Whose rehearsals those were. An object that's left out was written by the unnamed job alone, so
   // a heap that names no job keeps nothing here.
   rehearsers: Map<Size, JobSet> = Map(),
@@ -26,12 +26,15 @@ internal fn Jobs.new() -> Jobs { Jobs {} }
 internal fn Jobs.has_names(self) -> Bool { not @numbers.is_empty() }
 
 // Notes that a rehearsal of this job wrote the objects at these addresses.
-internal fn Jobs.add_rehearsal(edit self, name: Str, written: BitSet) {
+internal fn Jobs.add_rehearsal(edit self, name: Str, written: AddressSet) {
   job = @sets.only(number_or_add(edit @numbers, name))
   if @has_names() {
-    for address in written.iter() {
-      earlier = @rehearsers_of(address)
-      @rehearsers[address] = @sets.union(earlier, job)
+    for n, chunk in written.chunks {
+      for offset in chunk.iter() {
+        address = n * chunk_size + offset
+        earlier = @rehearsers_of(address)
+        @rehearsers[address] = @sets.union(earlier, job)
+      }
     }
   }
 
@@ -46,8 +49,8 @@ internal fn Jobs.declare(edit self, name: Str, kind: KindNumber) {
 }
 
 // Returns the addresses of the objects whose kinds have been declared.
-internal fn Jobs.declared_objects(self, words: [Int]) -> BitSet {
-  var declared = BitSet.new(), at = 0
+internal fn Jobs.declared_objects(self, words: [Int]) -> AddressSet {
+  var declared = AddressSet.new(), at = 0
   if @declarers.is_empty() { return declared }
   while at < words.size {
     header = Header.of_word(words[at])

@@ -1,13 +1,13 @@
 // What the claims mean by memory that's sound. Nothing here is compiled.
 
-import bitset { BitSet }
+import ./addresses { AddressSet }
 import ./objects { Header, Ref, no_object }
 
 internal spec data Object { start: Int, header: Header }
 
 internal spec fn Object.end(self) -> Int { @start + 1 + @header.refs + @header.numbers }
 
-internal spec fn Object.is_in(self, addresses: BitSet) -> Bool {
+internal spec fn Object.is_in(self, addresses: AddressSet) -> Bool {
   0 <= @start <= Int.max_value() and addresses.has(@start)
 }
 
@@ -60,7 +60,7 @@ internal spec fn has_set_root(
     and every other: Text { other == name or roots.get(other) == earlier.get(other) }
 }
 
-internal spec fn Memory.has_starts(self, addresses: BitSet) -> Bool {
+internal spec fn Memory.has_starts(self, addresses: AddressSet) -> Bool {
   every at: Int {
     if addresses.has(at) { @is_start(at) }
   }

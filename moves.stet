@@ -1,7 +1,7 @@
 // What the claims mean by moving objects without harming them, as both arranging and collecting
 // do. Nothing here is compiled.
 
-import bitset { BitSet }
+import ./addresses { AddressSet }
 import ./memory { Memory, Object, is_tiled }
 import ./objects { Header, no_object, word_bytes }
 
@@ -79,7 +79,7 @@ internal spec fn Moves.carries(self, before: Map<Text, Size>, after: Map<Text, S
 internal spec fn Moves.separates(
   self,
   before: Memory,
-  written: BitSet,
+  written: AddressSet,
   written_start: Int,
   page_size: Int,
 ) -> Bool {

@@ -1,6 +1,7 @@
 // One worker's view of the shared memory: a simulated page table, with copy-on-write.
 
 import bitset { BitSet }
+import ./addresses { AddressSet }
 import ./collector { Collector }
 import ./objects { word_bytes }
 
@@ -32,7 +33,7 @@ internal type Pages {
   // object, so its words alone don't say which of them are references.
   private_refs: BitSet = BitSet.new(),
   // In a rehearsal, the addresses of the objects that have been written.
-  internal written_objects: BitSet? = none,
+  internal written_objects: AddressSet? = none,
 }
   claim @table.size == @shared.size.ceil_div(1 << @shift)
   // The copies reach to the end of the newest one.

@@ -2,7 +2,7 @@
 //
 // As in a forked process, the private objects' addresses carry on where the shared ones' end.
 
-import bitset { BitSet }
+import ./addresses { AddressSet }
 import ./collector { Collector }
 import ./memory { Memory, Object, has_added, with_object }
 import ./moves { Moves, moving_keeps_sound }
@@ -170,11 +170,11 @@ internal fn Worker.new(image: Image, number: Size, take job: Job? = none) -> Wor
 internal fn Worker.start_rehearsal(edit self) {
   claim @pages.written_objects is some(noted) and every at: Int { not noted.has(at) }
 
-  @pages.written_objects = BitSet.new()
+  @pages.written_objects = AddressSet.new()
 }
 
 // Returns the addresses of those objects.
-internal fn Worker.end_rehearsal(take self, heap: Stamp) -> BitSet {
+internal fn Worker.end_rehearsal(take self, heap: Stamp) -> AddressSet {
   claim old @pages.written_objects is some(noted) and identical(result, noted)
 
   if @shared_stamp != heap { panic("a rehearsal's job must not replace its worker") }

@@ -42,6 +42,15 @@ spec fn has_more_marked(sorts: [Sort], earlier: [Sort]) -> Bool {
   }
 }
 
+// A write doesn't keep garbage alive.
+spec fn with_write(sort: Sort, was_written: Bool) -> Sort {
+  if sort != :garbage and was_written { :written } else { sort }
+}
+
+spec fn start_of(layout: [Object], at: Int) -> Int {
+  if 0 <= at < layout.size { layout[at].start } else { no_object }
+}
+
 spec fn has_marked(
   sorts: [Sort],
   earlier: [Sort],

@@ -83,7 +83,7 @@ proof fn plan_separates(
   sorts: [Sort],
   written_start: Int,
   heap: Memory,
-  written: BitSet,
+  written: AddressSet,
   page_size: Int,
 ) {
   require heap.layout.size <= sorts.size, page_size > 0

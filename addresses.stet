@@ -1,0 +1,31 @@
+// A set of addresses, as a bitmap in chunks. One bitmap of the whole heap would take each small
+// rehearsal far longer to clear and to read than its job takes to run.
+
+import bitset { BitSet }
+
+internal const chunk_size = 1 << 15
+
+// Chunk n counts its addresses from n * chunk_size.
+internal type AddressSet { internal readonly chunks: List<BitSet> = [] }
+
+internal fn AddressSet.new() -> AddressSet { AddressSet {} }
+
+internal fn AddressSet.has(self, address: Int) -> Bool {
+  address >= 0
+    and address / chunk_size < @chunks.size
+    and @chunks[address / chunk_size].has(address % chunk_size)
+}
+
+internal inline fn AddressSet.add(edit self, address: Size) {
+  if address / chunk_size >= @chunks.size { @grow_to(address / chunk_size + 1) }
+  @chunks[address / chunk_size].add(address % chunk_size)
+}
+
+internal fn AddressSet.add_all(edit self, other: AddressSet) {
+  @grow_to(other.chunks.size)
+  for n, chunk in other.chunks { @chunks[n].add_all(chunk) }
+}
+
+fn AddressSet.grow_to(edit self, count: Size) {
+  while @chunks.size < count { @chunks.push(BitSet.new()) }
+}
