@@ -165,7 +165,7 @@ fn mark_reachable(
       target = words[fields.at]
       if target == no_object { continue }
       words.prefetch(target)
-      blocks.prefetch(target / 64)
+      blocks.prefetch(target >> 6)
       queue[added % lookahead] = target
       added += 1
       spec queued = queued + [target]
@@ -351,7 +351,8 @@ fn move_objects(
   proof if is_sound { plan_fits(sorts, written_start, heap) }
 
   // The written objects wait here, since their new place may still hold objects that haven't moved.
-  var written_words = List.filled(end - written_start, 0)
+  var written_words = List<Int>()
+  written_words.reserve(end - written_start)
   var from = 0, to = 0
   while from < words.size {
     invariant if is_sound {
@@ -386,8 +387,7 @@ fn move_objects(
       }
 
       if is_written(blocks, from) {
-        place = new_address(blocks, grouped, from) - written_start
-        written_words[place..place + size].copy_from(words[from..from + size])
+        written_words.extend(words[from..from + size])
       } else {
         words.copy_items(from, to, size)
         to += size
@@ -405,7 +405,21 @@ fn move_objects(
 
   words.truncate(to)
   words.grow_to(written_start, 0)
-  words.extend(written_words)
+  if grouped.members.is_empty() {
+    words.extend(written_words)
+  } else {
+    words.grow_to(end, 0)
+    deal_out(edit words, written_words, grouped.members)
+  }
+}
+
+// Copies each member from the words that are waiting, in order, to its place in its group.
+fn deal_out(edit words: [Int], waiting: [Int], members: [Member]) {
+  var at = 0
+  for member in members {
+    words[member.to..member.to + member.size].copy_from(waiting[at..at + member.size])
+    at += member.size
+  }
 }
 
 inline fn mend_refs(
@@ -424,8 +438,15 @@ inline fn mend_refs(
     }
   }
 
-  for edit target in refs {
-    if target != no_object { target = new_address(blocks, grouped, target) }
+  // This is the hottest loop, so a heap that names no job doesn't test for that in each pass.
+  if grouped.members.is_empty() {
+    for edit target in refs {
+      if target != no_object { target = counted_address(blocks, target) }
+    }
+  } else {
+    for edit target in refs {
+      if target != no_object { target = new_address(blocks, grouped, target) }
+    }
   }
 }
 
