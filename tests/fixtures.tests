@@ -1,9 +1,9 @@
-import forkheap { Heap, Ref, Worker }
+import forkheap { Heap, PageSize, Ref, Worker }
 
 // Returns a heap whose root "accounts" is a table of accounts. Each has one empty reference and a
-// balance of 100, and is 24 bytes. The pages are 64 bytes.
-pub fn heap_of_accounts(count: Size) -> Heap {
-  var heap = Heap.new(page_size: 64)
+// balance of 100, and is 24 bytes. The pages are 64 bytes by default.
+pub fn heap_of_accounts(count: Size, page_size: PageSize = 64) -> Heap {
+  var heap = Heap.new(page_size)
   accounts = heap.allocate(heap.kind("table"), refs: count)
   heap.set_root("accounts", accounts)
   for n in 0..count {

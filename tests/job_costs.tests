@@ -1,0 +1,48 @@
+// Neither memory nor the time to arrange should grow as the number of jobs times the heap's size.
+
+import forkheap { Heap }
+import tasks
+import ./fixtures { account, heap_of_accounts }
+
+fn rehearse_desks(edit heap: Heap, desks: Size, first_account: Size) {
+  for desk in 0..desks {
+    heap.rehearse(
+      (edit worker) => worker.set_number(account(worker, first_account + desk), 0, 1),
+      job_name: "desk {desk}",
+    )
+  }
+}
+
+fn declare_audits(edit heap: Heap, audits: Size) {
+  for audit in 0..audits { heap.declare_writes(heap.kind("account"), "audit {audit}") }
+}
+
+test "a thousand jobs take little memory, whether they rehearse or declare" {
+  audits = each(0, 10_000)
+
+  // The heap has 1.2 MiB. A bitmap of it for each desk would add 19 MiB, and a list of each group's
+  // writers at least 38 MiB.
+  expect tasks.isolated(limits: tasks.Limits { memory: 12 << 20 }, () => {
+    var heap = heap_of_accounts(40_000)
+    declare_audits(edit heap, audits)
+    rehearse_desks(edit heap, 1000, first_account: 39_000)
+    var snapshot = heap.arrange()
+    var workers = List.filled_by(30, desk => snapshot.fork_for("desk {desk}"))
+    for edit worker in workers { worker.set_number(account(worker, 39_007), 0, 1) }
+    expect snapshot.report(workers).writes.map(write => write.in_rehearsal() == :written)
+      == List.filled_by(30, desk => desk == 7)
+  }) succeeds
+}
+
+test "neither rehearsing nor arranging visits the heap once for each job" {
+  audits = each(0, 10_000)
+
+  // A test counts CPU time in steps, and this needs under half of its limit. A visit to each object
+  // for each desk would add 100 million.
+  expect tasks.isolated(limits: tasks.Limits { cpu: :total(2s) }, () => {
+    var heap = heap_of_accounts(100_000, page_size: 1 << 16)
+    declare_audits(edit heap, audits)
+    rehearse_desks(edit heap, 1000, first_account: 99_000)
+    expect heap.arrange().bytes() > 3_200_000
+  }) succeeds
+}
