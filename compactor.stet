@@ -7,10 +7,11 @@
 // one pass can both move the objects and mend their references, and only the written objects are
 // ever held twice.
 
-part proofs/marking, proofs/moving, proofs/planning
+part proofs/grouping, proofs/marking, proofs/moving, proofs/planning
 
 import ./addresses { AddressSet, chunk_size }
-import ./groups { Group, Member, MemberIndex, lay_out }
+import ./groups { Group, Member, MemberIndex, are_same_members, is_covered, is_laid_out, lay_out }
+import ./job_sets { AnyJob, sets_differ }
 import ./jobs { Jobs }
 import ./memory { Memory, Object }
 import ./moves { Moves, moving_keeps_sound }
@@ -94,7 +95,8 @@ internal fn compact(
     any moves: Moves {
       moves.turns(heap, Memory { words, layout })
         and moves.carries(old roots, roots)
-        and moves.separates(heap, jobs.rehearsed, result.written_start, word_bytes << shift)
+        and moves.separates(heap, old jobs, result.written_start, word_bytes << shift)
+        and moves.groups(heap, old jobs, result.written_start)
     }
   }
 
@@ -102,23 +104,45 @@ internal fn compact(
   var blocks = List.filled(loaded_size.ceil_div(64), Block {})
   mark_reachable(roots, words, edit blocks, layout)
   mark_written(jobs.rehearsed, words, edit blocks, layout)
-  mark_written(jobs.declared_objects(words), words, edit blocks, layout)
+  mark_written(jobs.declared_objects(words, layout), words, edit blocks, layout)
+  prove if is_sound {
+    is_marking(sorts_of(blocks), heap, [], []) and marks_written(sorts_of(blocks), heap, jobs)
+  }
+
   Area { start: written_start, end } = plan_moves(edit blocks, shift)
 
   // With no names there's just one group, and the blocks already say where its objects go.
-  var members = if jobs.has_names() { list_members(words, blocks, edit jobs) } else { [] }
+  var members = if jobs.has_names() { list_members(words, blocks, edit jobs, layout) } else { [] }
+  spec listed = members
   groups = lay_out(edit members, written_start)
-  grouped = MemberIndex.new(members)
-  move_objects(edit words, blocks, grouped, written_start, end, layout)
-  for _, edit root in roots { root = new_address(blocks, grouped, root) }
+  proof if is_sound and jobs.has_names() {
+    are_still_members(members, listed, sorts_of(blocks), heap)
+  }
 
-  spec planned = planned_moves(sorts_of(blocks), written_start, loaded_size)
+  grouped = MemberIndex.new(members)
+  prove if is_sound {
+    is_grouping(grouped.members, sorts_of(blocks), written_start, heap)
+  }
+
+  prove if is_sound { have_writers(grouped.members, heap, old jobs, jobs) }
+  move_objects(edit words, blocks, grouped, written_start, end, layout)
+  mend_roots(edit roots, blocks, grouped, proof_only(written_start))
+
+  spec planned = planned_moves(sorts_of(blocks), written_start, grouped.members, loaded_size)
   layout = proof_only(planned.new_layout(layout))
   proof if is_sound {
     prove planned.turns(heap, Memory { words, layout })
     prove planned.carries(old roots, roots)
     moving_keeps_sound(heap, Memory { words, layout }, planned)
-    plan_separates(sorts_of(blocks), written_start, heap, jobs.rehearsed, word_bytes << shift)
+    plan_separates(
+      sorts_of(blocks),
+      written_start,
+      grouped.members,
+      heap,
+      old jobs,
+      word_bytes << shift,
+    )
+    plan_groups(sorts_of(blocks), written_start, grouped.members, heap, old jobs, jobs)
   }
 
   // Shrinking copies the list, so it's only worth the peak in memory if most of it was garbage.
@@ -219,6 +243,7 @@ fn mark_written(
   }
 
   for n, chunk in written.chunks {
+    invariant if is_sound { marks_whole_objects(sorts_of(blocks), heap) }
     invariant if is_sound {
       every at, sort in sorts_of(blocks) {
         start = start_of(layout, at)
@@ -227,6 +252,7 @@ fn mark_written(
     }
 
     for offset in chunk.iter() {
+      invariant if is_sound { marks_whole_objects(sorts_of(blocks), heap) }
       invariant if is_sound {
         every at, sort in sorts_of(blocks) {
           start = start_of(layout, at)
@@ -237,11 +263,29 @@ fn mark_written(
       }
 
       address = n * chunk_size + offset
-      if not is_live(blocks, address) { continue }
-      end = address + Header.of_word(words[address]).size()
-      mark_words(edit blocks, address, end, are_written: true)
+      prove written.has(address) and address / chunk_size == n and address % chunk_size == offset
+      mark_one_written(address, words, edit blocks, layout)
     }
   }
+}
+
+inline fn mark_one_written(
+  address: Size,
+  words: [Int],
+  edit blocks: [Block],
+  layout: ProofOnly<List<Object>>,
+) {
+  spec heap = Memory { words, layout }
+  spec sorts = sorts_of(old blocks)
+  claim if heap.is_sound() and marks_whole_objects(sorts, heap) and heap.is_start(address) {
+    marks_whole_objects(sorts_of(blocks), heap) and every at, sort in sorts_of(blocks) {
+      sort == with_write(sorts[at], start_of(layout, at) == address)
+    }
+  }
+
+  if not is_live(blocks, address) { return }
+  end = address + Header.of_word(words[address]).size()
+  mark_words(edit blocks, address, end, are_written: true)
 }
 
 // Fills in where each block's words will go, and returns the area that the written ones fill.
@@ -255,6 +299,7 @@ fn plan_moves(edit blocks: [Block], shift: PageShift) -> Area {
   spec sorts = sorts_of(old blocks)
   claim sorts_of(blocks) == sorts and is_planned(blocks, result.start)
   claim result.start >= count_before(sorts, :quiet, sorts.size)
+  claim result.end == result.start + count_before(sorts, :written, sorts.size)
   claim every sort in sorts {
     sort != :written or (result.start * word_bytes) % (word_bytes << shift) == 0
   }
@@ -282,10 +327,12 @@ fn plan_moves(edit blocks: [Block], shift: PageShift) -> Area {
   for at, edit block in blocks {
     invariant has_written or every earlier in blocks[..at] { earlier.written == 0 }
 
+    invariant has_written or count_before(sorts, :written, 64 * at) == 0
     invariant quiet_to == count_before(sorts, :quiet, 64 * at)
     invariant every n in 0..at { blocks[n].quiet_to == count_before(sorts, :quiet, 64 * n) }
 
     proof count_in_block(old blocks, :quiet, at, 64)
+    proof count_in_block(old blocks, :written, at, 64)
     block.quiet_to = quiet_to
     quiet_to += block.quiet().count_ones()
     has_written = has_written or block.written != 0
@@ -314,19 +361,49 @@ fn plan_moves(edit blocks: [Block], shift: PageShift) -> Area {
 }
 
 // Lists the written objects that are kept, in the order of loading.
-fn list_members(words: [Int], blocks: [Block], edit jobs: Jobs) -> List<Member> {
+fn list_members(
+  words: [Int],
+  blocks: [Block],
+  edit jobs: Jobs,
+  layout: ProofOnly<List<Object>>,
+) -> List<Member> {
+  spec heap = Memory { words, layout }
+  spec sorts = sorts_of(blocks)
+  spec is_sound = heap.is_sound() and marks_whole_objects(sorts, heap)
+  claim jobs.has_only_added_sets(old jobs)
+  claim if is_sound {
+    are_members(result, sorts, heap, sorts.size)
+      and have_writers(result, heap, old jobs, jobs)
+      and result.sum(member => Int(member.size)) == count_before(sorts, :written, sorts.size)
+  }
+
   var members = List<Member>(), at = 0
   while at < words.size {
+    invariant at >= 0 and jobs.has_only_added_sets(old jobs)
+    invariant if is_sound {
+      at <= sorts.size and (at >= words.size or heap.is_start(at) or sorts[at] != :written)
+    }
+
+    invariant if is_sound { are_members(members, sorts, heap, at) }
+    invariant if is_sound { have_writers(members, heap, old jobs, jobs) }
+    invariant if is_sound {
+      members.sum(member => Int(member.size)) == count_before(sorts, :written, at)
+    }
+
+    spec before = at
     if is_written(blocks, at) {
       header = Header.of_word(words[at])
       writers = jobs.writers_of(at, header.kind)
       members.push(Member { from: at, size: u32(header.size()), writers })
       at += header.size()
+      proof if is_sound { count_over_run(sorts, :written, before, at) }
     } else {
       at += if blocks[at / 64].written == 0 { 64 - at % 64 } else { 1 }
+      proof if is_sound { skips_no_member(sorts, heap, before, at) }
     }
   }
 
+  proof if is_sound { skips_no_member(sorts, heap, at, sorts.size) }
   members
 }
 
@@ -340,15 +417,18 @@ fn move_objects(
 ) {
   spec heap = Memory { words: old words, layout }
   spec sorts = sorts_of(blocks)
-  spec moves = planned_moves(sorts, written_start, old words.size)
-  spec is_sound = heap.is_sound() and is_marking(sorts, heap, [], [])
+  spec moves = planned_moves(sorts, written_start, grouped.members, old words.size)
+  spec is_sound = heap.is_sound()
+    and is_marking(sorts, heap, [], [])
+    and is_grouping(grouped.members, sorts, written_start, heap)
+  proved require end == written_start + count_before(sorts, :written, sorts.size)
   proved require words.size <= sorts.size, is_planned(blocks, written_start)
   proved require written_start >= count_before(sorts, :quiet, sorts.size)
   claim if is_sound {
     moves.turns(heap, Memory { words, layout: moves.new_layout(layout) })
   }
 
-  proof if is_sound { plan_fits(sorts, written_start, heap) }
+  proof if is_sound { plan_fits(sorts, written_start, grouped.members, heap) }
 
   // The written objects wait here, since their new place may still hold objects that haven't moved.
   var written_words = List<Int>()
@@ -356,7 +436,9 @@ fn move_objects(
   var from = 0, to = 0
   while from < words.size {
     invariant if is_sound {
-      (heap.is_start(from) or from == words.size) and to == count_before(sorts, :quiet, from)
+      (heap.is_start(from) or from == words.size)
+        and to == count_before(sorts, :quiet, from)
+        and written_words.size == count_before(sorts, :written, from)
     }
 
     invariant if is_sound {
@@ -409,17 +491,65 @@ fn move_objects(
     words.extend(written_words)
   } else {
     words.grow_to(end, 0)
-    deal_out(edit words, written_words, grouped.members)
+    deal_out(edit words, written_words, grouped.members, blocks, written_start)
+    prove every new, word in words {
+      if is_sound and new >= written_start {
+        moves.from[new] is some(at) and moves.mended(heap, at) == word
+      }
+    } by {
+      if member_to(grouped.members, new) is some(member) {
+        count_over_run(sorts, :written, member.from, member.from + member.size)
+        prove sorts[member.from + new - member.to] == :written
+        prove written_words.get(count_before(sorts, :written, member.from + new - member.to))
+          == word
+      }
+    }
   }
 }
 
 // Copies each member from the words that are waiting, in order, to its place in its group.
-fn deal_out(edit words: [Int], waiting: [Int], members: [Member]) {
-  var at = 0
-  for member in members {
-    words[member.to..member.to + member.size].copy_from(waiting[at..at + member.size])
-    at += member.size
+fn deal_out(
+  edit words: [Int],
+  waiting: [Int],
+  members: [Member],
+  blocks: [Block],
+  written_start: Size,
+) {
+  spec sorts = sorts_of(blocks)
+  spec is_sound = are_apart(members, sorts) and is_laid_out(members, written_start, old words.size)
+  proved require is_planned(blocks, written_start)
+  claim if is_sound {
+    has_dealt(words, old words, waiting, members, members.size, sorts, written_start)
   }
+
+  for done, member in members {
+    invariant if is_sound {
+      has_dealt(words, old words, waiting, members, done, sorts, written_start)
+    }
+
+    at = counted_address(blocks, member.from) - written_start
+    prove if is_sound { at == count_before(sorts, :written, member.from) }
+    words[member.to..member.to + member.size].copy_from(waiting[at..at + member.size])
+  }
+}
+
+fn mend_roots(
+  edit roots: Map<Text, Size>,
+  blocks: [Block],
+  grouped: MemberIndex,
+  written_start: ProofOnly<Int>,
+) {
+  spec sorts = sorts_of(blocks)
+  proved require is_planned(blocks, written_start)
+  claim every name, _ in roots { (old roots).has(name) }
+  claim if are_apart(grouped.members, sorts)
+      and (every _, root in old roots { is_marked(sorts, root) }) {
+    every name, root in old roots {
+      roots.get(name) == place_of(sorts, written_start, grouped.members, root)
+    }
+  }
+
+  for _, edit root in roots { root = new_address(blocks, grouped, root) }
 }
 
 inline fn mend_refs(
@@ -431,8 +561,8 @@ inline fn mend_refs(
   spec sorts = sorts_of(blocks)
   proved require is_planned(blocks, written_start)
   claim every n, target in old refs {
-    if is_marked(sorts, target) {
-      refs[n] == destination(sorts, written_start, target)
+    if is_marked(sorts, target) and are_apart(grouped.members, sorts) {
+      refs[n] == place_of(sorts, written_start, grouped.members, target)
     } else {
       target != no_object or refs[n] == no_object
     }
@@ -451,6 +581,15 @@ inline fn mend_refs(
 }
 
 inline fn new_address(blocks: [Block], grouped: MemberIndex, address: Size) -> Size {
+  spec sorts = sorts_of(blocks)
+  claim every written_start: Int {
+    if is_planned(blocks, written_start)
+        and is_marked(sorts, address)
+        and are_apart(grouped.members, sorts) {
+      result == place_of(sorts, written_start, grouped.members, address)
+    }
+  }
+
   if not grouped.members.is_empty() and is_written(blocks, address) {
     grouped.new_address(address)
   } else {

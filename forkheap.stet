@@ -220,11 +220,10 @@ pub fn Heap.bytes(self) -> Int { @words.size * word_bytes }
 pub fn Heap.rehearse<E>(edit self, job: fn(edit Worker) fails E, job_name: Str = "") fails E {
   claim @memory() == (old self).memory() and identical(@roots, old @roots)
 
-  // It adds what its worker noted to the written objects, even if the job fails.
+  // It adds what its worker noted to this job's objects and no other's, even if the job fails.
   claim any Worker.end_rehearsal returned noted {
-    (every at: Int {
-      @jobs.rehearsed.has(at) == ((old @jobs.rehearsed).has(at) or noted.has(at))
-    }) and if (old self).is_sound() and @memory().has_starts(noted) { @is_sound() }
+    @jobs.has_added_rehearsal(old @jobs, job_name, noted)
+      and if (old self).is_sound() and @memory().has_starts(noted) { @is_sound() }
   }
 
   // Its worker has a new number, so it refuses the private Refs of every other.
@@ -261,6 +260,9 @@ pub fn Heap.rehearse<E>(edit self, job: fn(edit Worker) fails E, job_name: Str =
 pub fn Heap.declare_writes(edit self, kind: Kind, job_name: Str = "") fails Problem {
   claim succeeds == (kind.heap == @stamp.owner)
   claim if fails { identical(self, old self) }
+  claim if succeeds {
+    @jobs.has_added_declaration(old @jobs, job_name, kind.number)
+  }
 
   if kind.heap != @stamp.owner { fail :foreign_kind }
   @jobs.declare(job_name, kind.number)
@@ -277,18 +279,19 @@ pub fn Heap.arrange(take self) -> Snapshot {
   claim word_bytes << result.image.shift == old @page_size
   claim result.image.kind_names.value == old @kind_names
 
-  // All that the roots reach is kept as it was, and no written object shares a page with a quiet
-  // one.
+  // All that the roots reach is kept as it was, no written object shares a page with a quiet one,
+  // and those with the same writers lie side by side.
   claim if (old self).is_sound() {
     result.image.is_sound() and any moves: Moves {
       moves.turns((old self).memory(), result.image.memory())
         and moves.carries(old @roots, result.image.roots.value)
         and moves.separates(
           (old self).memory(),
-          old @jobs.rehearsed,
+          old @jobs,
           result.image.written_start,
           old @page_size,
         )
+        and moves.groups((old self).memory(), old @jobs, result.image.written_start)
     }
   }
 
@@ -358,6 +361,9 @@ pub fn Snapshot.fork_for(edit self, job_name: Str) -> Worker fails Problem {
   claim succeeds == (job_name.is_empty() or @roster.numbers.has(job_name))
   claim if fails { identical(self, old self) }
   claim identical(@image, old @image) and identical(@roster, old @roster)
+  claim if succeeds {
+    if job_name.is_empty() { result.job is none } else { result.job?.name == job_name }
+  }
 
   // Apart from its job, it's the worker that `fork` would have made.
   claim if succeeds {

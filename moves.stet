@@ -1,7 +1,7 @@
 // What the claims mean by moving objects without harming them, as both arranging and collecting
 // do. Nothing here is compiled.
 
-import ./addresses { AddressSet }
+import ./jobs { Jobs }
 import ./memory { Memory, Object, is_tiled }
 import ./objects { Header, no_object, word_bytes }
 
@@ -79,19 +79,38 @@ internal spec fn Moves.carries(self, before: Map<Text, Size>, after: Map<Text, S
 internal spec fn Moves.separates(
   self,
   before: Memory,
-  written: AddressSet,
+  jobs: Jobs,
   written_start: Int,
   page_size: Int,
 ) -> Bool {
   page_size > 0
     and @to.size == before.layout.size
     and (every at, object in before.layout {
-      if @to[at] is some(new) { (new >= written_start) == object.is_in(written) }
+      if @to[at] is some(new) { (new >= written_start) == jobs.is_written(object) }
     })
     and every a in @to {
       every b in @to {
         if a is some(quiet) and b is some(changed) and quiet < written_start <= changed {
           quiet * word_bytes / page_size < changed * word_bytes / page_size
+        }
+      }
+    }
+}
+
+// True if there's no padding from `written_start` on, and any word there that's between two of
+// objects with the same writers is of an object with those writers too.
+internal spec fn Moves.groups(self, before: Memory, jobs: Jobs, written_start: Int) -> Bool {
+  (every new, from in @from { new < written_start or from is not none })
+    and every a, first in before.layout {
+      every b, between in before.layout {
+        every c, last in before.layout {
+          if @of(a) is some(low)
+              and @of(b) is some(middle)
+              and @of(c) is some(high)
+              and written_start <= low <= middle <= high
+              and jobs.have_same_writers(first, last) {
+            jobs.have_same_writers(first, between)
+          }
         }
       }
     }

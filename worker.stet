@@ -152,7 +152,7 @@ internal fn Worker.new(image: Image, number: Size, take job: Job? = none) -> Wor
   require number > 0
   claim result.shared_stamp == image.stamp
   claim result.private_stamp.owner == image.stamp.owner + number
-  claim result.starts_from(image)
+  claim result.starts_from(image) and identical(result.job, old job)
 
   Worker {
     pages: Pages.new(image.words, image.shift),
@@ -373,7 +373,7 @@ pub fn Worker.private_bytes(self) -> Int { @private_words.size * word_bytes }
 // Reports on this worker alone. Snapshot.report covers several.
 pub fn Worker.report(self) -> Report {
   claim result.workers == 1 and result.page_size == word_bytes << @pages.shift
-  claim result.pages == @pages.count()
+  claim result.pages == @pages.count() and result.has_jobs == (@job is not none)
   claim result.writes == @copying_writes(0) and result.pages_copied == @pages_copied()
   claim result.pages_shared
     == range_list(0, @pages.count()).count(page => not @pages.is_copied(page))
@@ -406,7 +406,7 @@ internal fn Worker.copying_writes(self, position: Size) -> List<CopyingWrite> {
   })
 }
 
-// True if a line of the report has the page, the object, the kind and the field of this write.
+// True if a line of the report has the page, object, kind and field of this write, and this job.
 internal spec fn Worker.names(self, write: CopyingWrite, fault: Fault) -> Bool {
   first_word = @pages.shared.get(fault.object) else return false
   if first_word < 0 { return false }
@@ -422,6 +422,7 @@ internal spec fn Worker.names(self, write: CopyingWrite, fault: Fault) -> Bool {
     and @kind_names.get(header.kind) == write.kind
     and fault.object + offset == fault.address
     and write.was_rehearsed == (fault.object >= @written_start)
+    and write.job == @job?.name
 }
 
 fn Worker.shared_size(self) -> Size { @pages.shared.size }

@@ -15,9 +15,19 @@ spec fn nth_word(sorts: [Sort], sort: Sort, count: Int, end: Int) -> Int {
   }
 }
 
-// Undoes `destination`.
-spec fn source(sorts: [Sort], written_start: Int, new: Int) -> Int? {
-  if 0 <= new < count_before(sorts, :quiet, sorts.size) {
+// Where a live word goes in the end. A written one follows its member, if they're listed.
+spec fn place_of(sorts: [Sort], written_start: Int, members: [Member], at: Int) -> Int {
+  require 0 <= at < sorts.size
+
+  member = member_from(members, at) else return destination(sorts, written_start, at)
+  member.to + at - member.from
+}
+
+// Undoes `place_of`.
+spec fn source(sorts: [Sort], written_start: Int, members: [Member], new: Int) -> Int? {
+  if member_to(members, new) is some(member) {
+    member.from + new - member.to
+  } else if 0 <= new < count_before(sorts, :quiet, sorts.size) {
     nth_word(sorts, :quiet, new, sorts.size)
   } else if 0 <= new - written_start < count_before(sorts, :written, sorts.size) {
     nth_word(sorts, :written, new - written_start, sorts.size)
@@ -26,26 +36,30 @@ spec fn source(sorts: [Sort], written_start: Int, new: Int) -> Int? {
   }
 }
 
-spec fn planned_moves(sorts: [Sort], written_start: Int, size: Int) -> Moves {
+spec fn planned_moves(sorts: [Sort], written_start: Int, members: [Member], size: Int) -> Moves {
   opaque
 
   require 0 <= size <= sorts.size, written_start >= 0
   claim result.to.size == size
   claim result.from.size == written_start + count_before(sorts, :written, sorts.size)
   claim every at, to in result.to {
-    if sorts[at] == :garbage { to is none } else { to == destination(sorts, written_start, at) }
+    if sorts[at] == :garbage {
+      to is none
+    } else {
+      to == place_of(sorts, written_start, members, at)
+    }
   }
 
-  claim every new, from in result.from { from == source(sorts, written_start, new) }
+  claim every new, from in result.from { from == source(sorts, written_start, members, new) }
 
   new_size = written_start + count_before(sorts, :written, sorts.size)
   Moves {
     to: range_list(0, size).map(at => if sorts[at] == :garbage {
       none
     } else {
-      some(destination(sorts, written_start, at))
+      some(place_of(sorts, written_start, members, at))
     }),
-    from: range_list(0, new_size).map(new => source(sorts, written_start, new)),
+    from: range_list(0, new_size).map(new => source(sorts, written_start, members, new)),
   }
 }
 
@@ -59,15 +73,16 @@ proof fn count_over_run(sorts: [Sort], sort: Sort, start: Int, end: Int) {
   }
 }
 
-proof fn plan_fits(sorts: [Sort], written_start: Int, heap: Memory) {
+proof fn counted_plan_fits(sorts: [Sort], written_start: Int, members: [Member], heap: Memory) {
+  require members.is_empty()
   require heap.is_sound(), marks_whole_objects(sorts, heap)
   require written_start >= count_before(sorts, :quiet, sorts.size)
-  claim planned_moves(sorts, written_start, heap.words.size).fits(heap.layout)
+  claim planned_moves(sorts, written_start, members, heap.words.size).fits(heap.layout)
 
   destinations_differ(sorts, written_start)
   prove every at, sort in sorts {
     if sort != :garbage {
-      source(sorts, written_start, destination(sorts, written_start, at)) == at
+      source(sorts, written_start, members, destination(sorts, written_start, at)) == at
     }
   } by {
     count_grows(sorts, sort, at, sorts.size)
@@ -82,22 +97,25 @@ proof fn plan_fits(sorts: [Sort], written_start: Int, heap: Memory) {
 proof fn plan_separates(
   sorts: [Sort],
   written_start: Int,
+  members: [Member],
   heap: Memory,
-  written: AddressSet,
+  jobs: Jobs,
   page_size: Int,
 ) {
-  require heap.layout.size <= sorts.size, page_size > 0
+  require heap.layout.size <= sorts.size,
+    page_size > 0,
+    is_grouping(members, sorts, written_start, heap)
   require written_start >= count_before(sorts, :quiet, sorts.size)
   require every sort in sorts {
     sort != :written or (written_start * word_bytes) % page_size == 0
   }
 
   require every at, object in heap.layout {
-    sorts[at] == :garbage or (sorts[at] == :written) == object.is_in(written)
+    sorts[at] == :garbage or (sorts[at] == :written) == jobs.is_written(object)
   }
 
-  claim planned_moves(sorts, written_start, heap.layout.size)
-    .separates(heap, written, written_start, page_size)
+  claim planned_moves(sorts, written_start, members, heap.layout.size)
+    .separates(heap, jobs, written_start, page_size)
 }
 
 // True if each word of this sort below `end` is in its place in `space`, and has been mended.

@@ -1,0 +1,55 @@
+// What's true while the groups are being filled and lined up.
+
+part of groups
+
+spec fn is_filled(members: [Member], count: Int, writers: JobSet, offset: Int) -> Bool {
+  any i, member in members {
+    i < count and member.writers == writers and member.covers(offset)
+  }
+}
+
+spec fn is_in_group(groups: [Group], count: Int, new: Int) -> Bool {
+  any n, group in groups { n < count and group.start <= new < group.start + group.size }
+}
+
+// True if the first `count` members fill their groups, in order.
+spec fn has_filled(
+  members: [Member],
+  count: Int,
+  groups: [Group],
+  positions: Map<JobSet, Size>,
+) -> Bool {
+  (every writers, n in positions { n < groups.size and groups[n].writers == writers })
+    and (every n, group in groups { positions.get(group.writers) == n })
+    and (every i, member in members {
+      i >= count
+        or (positions.get(member.writers) is some(n) and member.to + member.size <= groups[n].size)
+    })
+    and (every j, later in members {
+      every i, earlier in members {
+        if i < j < count and earlier.writers == later.writers {
+          earlier.to + earlier.size <= later.to
+        }
+      }
+    })
+    and every group in groups {
+      every offset in 0..group.size { is_filled(members, count, group.writers, offset) }
+    }
+}
+
+spec fn has_lined_up(groups: [Group], earlier: [Group], count: Int, start: Int, end: Int) -> Bool {
+  groups.size == earlier.size
+    and start <= end
+    and (every n, group in groups {
+      group.writers == earlier[n].writers and group.size == earlier[n].size
+    })
+    and (every n, group in groups {
+      n >= count or (start <= group.start and group.start + group.size <= end)
+    })
+    and (every n, later in groups {
+      every m, group in groups {
+        if m < n < count { group.start + group.size <= later.start }
+      }
+    })
+    and every new in start..end { is_in_group(groups, count, new) }
+}
