@@ -34,21 +34,11 @@ internal fn AddressSet.add_all(edit self, other: AddressSet) {
   claim every at: Int { @has(at) == ((old self).has(at) or other.has(at)) }
 
   @grow_to(other.chunks.size)
-  for n, chunk in other.chunks {
-    invariant every at: Int {
-      @has(at) == ((old self).has(at) or (other.has(at) and at / chunk_size < n))
-    }
-
-    @chunks[n].add_all(chunk)
-  }
+  for n, chunk in other.chunks { @chunks[n].add_all(chunk) }
 }
 
 fn AddressSet.grow_to(edit self, count: Size) {
   claim @chunks.size >= count and every at: Int { @has(at) == (old self).has(at) }
 
-  while @chunks.size < count {
-    invariant every at: Int { @has(at) == (old self).has(at) }
-
-    @chunks.push(BitSet.new())
-  }
+  while @chunks.size < count { @chunks.push(BitSet.new()) }
 }

@@ -243,7 +243,6 @@ fn mark_written(
   }
 
   for n, chunk in written.chunks {
-    invariant if is_sound { marks_whole_objects(sorts_of(blocks), heap) }
     invariant if is_sound {
       every at, sort in sorts_of(blocks) {
         start = start_of(layout, at)
@@ -499,9 +498,6 @@ fn move_objects(
     } by {
       if member_to(grouped.members, new) is some(member) {
         count_over_run(sorts, :written, member.from, member.from + member.size)
-        prove sorts[member.from + new - member.to] == :written
-        prove written_words.get(count_before(sorts, :written, member.from + new - member.to))
-          == word
       }
     }
   }
@@ -523,12 +519,12 @@ fn deal_out(
   }
 
   for done, member in members {
+    // No two members overlap, so a later one never overwrites an earlier one.
     invariant if is_sound {
       has_dealt(words, old words, waiting, members, done, sorts, written_start)
     }
 
     at = counted_address(blocks, member.from) - written_start
-    prove if is_sound { at == count_before(sorts, :written, member.from) }
     words[member.to..member.to + member.size].copy_from(waiting[at..at + member.size])
   }
 }

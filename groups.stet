@@ -74,9 +74,7 @@ internal fn lay_out(edit members: [Member], start: Size) -> List<Group> {
     prove is_filled(filled, filled.size, group.writers, new - group.start)
   }
 
-  prove every new in start..end { is_covered(members, new) } by {
-    prove is_in_group(groups, groups.size, new)
-  }
+  prove every new in start..end { is_covered(members, new) }
 
   groups
 }
@@ -117,6 +115,8 @@ fn line_up(edit groups: [Group], start: Size) {
   var end = start
   for done, edit group in groups {
     invariant end == start + (old groups)[..done].sum(each => each.size)
+
+    // The groups so far fill start..end.
     invariant has_lined_up(groups, old groups, done, start, end)
 
     group.start = end

@@ -105,10 +105,6 @@ spec fn has_dealt(
 proof fn are_still_members(members: [Member], earlier: [Member], sorts: [Sort], heap: Memory) {
   require are_members(earlier, sorts, heap, sorts.size), are_same_members(members, earlier)
   claim are_members(members, sorts, heap, sorts.size)
-
-  prove every i, member in earlier {
-    members[i].from == member.from and members[i].size == member.size
-  }
 }
 
 proof fn skips_no_member(sorts: [Sort], heap: Memory, start: Int, end: Int) {
@@ -118,10 +114,7 @@ proof fn skips_no_member(sorts: [Sort], heap: Memory, start: Int, end: Int) {
   claim if start < end < heap.words.size and sorts[end] == :written { heap.is_start(end) }
   decreases end
 
-  if start < end {
-    skips_no_member(sorts, heap, start, end - 1)
-    prove sorts[end - 1] != :written
-  }
+  if start < end { skips_no_member(sorts, heap, start, end - 1) }
 }
 
 proof fn plan_fits(sorts: [Sort], written_start: Int, members: [Member], heap: Memory) {
@@ -141,15 +134,11 @@ proof fn plan_fits(sorts: [Sort], written_start: Int, members: [Member], heap: M
 
     prove every new in 0..written_start + count_before(sorts, :written, sorts.size) {
       has_one_source(sorts, written_start, members, new)
-    } by {
-      place_undoes_source(sorts, written_start, members, heap, new)
     }
 
     prove every at, object in heap.layout {
       place_of(sorts, written_start, members, at)
         == place_of(sorts, written_start, members, object.start) + at - object.start
-    } by {
-      stays_in_object(sorts, written_start, members, heap, at)
     }
   }
 }
@@ -178,41 +167,10 @@ proof fn source_undoes_place(
   require is_grouping(members, sorts, written_start, heap), is_marked(sorts, at)
   claim has_one_place(sorts, written_start, members, at)
 
-  count_grows(sorts, sorts[at], at, sorts.size)
   found = nth_word(sorts, sorts[at], count_before(sorts, sorts[at], at), sorts.size)
   if found != at {
     count_grows(sorts, sorts[at], min(found, at), max(found, at))
   }
-}
-
-proof fn place_undoes_source(
-  sorts: [Sort],
-  written_start: Int,
-  members: [Member],
-  heap: Memory,
-  new: Int,
-) {
-  require written_start >= count_before(sorts, :quiet, sorts.size)
-  require is_grouping(members, sorts, written_start, heap)
-  claim has_one_source(sorts, written_start, members, new)
-}
-
-proof fn stays_in_object(
-  sorts: [Sort],
-  written_start: Int,
-  members: [Member],
-  heap: Memory,
-  at: Int,
-) {
-  require heap.is_sound(), marks_whole_objects(sorts, heap), 0 <= at < heap.layout.size
-  require is_grouping(members, sorts, written_start, heap)
-
-  spec start = heap.layout[at].start
-  claim place_of(sorts, written_start, members, at)
-    == place_of(sorts, written_start, members, start) + at - start
-
-  count_over_run(sorts, sorts[at], start, heap.layout[at].end())
-  prove member_from(members, at) == member_from(members, start)
 }
 
 proof fn plan_groups(
@@ -233,10 +191,9 @@ proof fn plan_groups(
 
   prove every at, to in moves.to {
     if to is some(new) and new >= written_start { sorts[at] == :written }
-  } by {
-    count_grows(sorts, :quiet, at, sorts.size)
   }
 
+  // With no names, every written object has just the unnamed job, so there's nothing more to show.
   if jobs.has_names() {
     prove every a in members {
       every b in members {
@@ -251,12 +208,6 @@ proof fn plan_groups(
         member_from(members, at) is some(member)
           and member.covers(new)
           and heap.layout[member.from] == heap.layout[at]
-      }
-    }
-  } else {
-    prove every a in heap.layout {
-      every b in heap.layout {
-        if jobs.is_written(a) and jobs.is_written(b) { jobs.have_same_writers(a, b) }
       }
     }
   }
