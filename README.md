@@ -42,6 +42,56 @@ Copies  Kind     Fields  In rehearsal
 A row that ends in `quiet` is a write that the rehearsal missed. demo/ is a larger example, of a bank's
 reporting team: `stet build demo/main.stet -o tmp/demo && tmp/demo`.
 
+## Naming jobs
+If your workers do different jobs, name them. An object's *writers* are the jobs that wrote it in
+rehearsal or declared its kind, and arranging puts objects with the same writers side by side.
+
+```stet
+import scope/forkheap { Heap, Worker }
+
+const desks: List<Text> = ["east", "west"]
+
+// Each desk has every other position.
+fn post(edit worker: Worker, desk: Int) {
+  for n in desk..1024 by 2 {
+    worker.set_number(worker.root("position {n}") else panic("main sets this root"), 0, 1)
+  }
+}
+
+fn main() {
+  var heap = Heap.new()
+  (position, ledger) = (heap.kind("position"), heap.kind("ledger"))
+  for n in 0..1024 { heap.set_root("position {n}", heap.allocate(position, numbers: 3)) }
+  heap.set_root("ledger", heap.allocate(ledger, numbers: 1))
+
+  for desk, name in desks { heap.rehearse((edit worker) => post(edit worker, desk), job_name: name) }
+  heap.declare_writes(ledger, job_name: "audit")
+
+  var snapshot = heap.arrange()
+  var workers = desks.map(name => snapshot.fork_for(name))
+  workers.parallel_each((desk, edit worker) => post(edit worker, desk))
+
+  // A worker may still write anything. Its job only shows in reports.
+  workers[1].set_number(workers[1].root("ledger") else panic("it's set above"), 0, 1)
+  Console.print("{snapshot.report(workers)}")
+}
+```
+```text
+2 workers, pages of 4,096 bytes
+Pages shared: 0 of 9
+Pages copied: 9
+Copies  Job   Kind      Fields    In rehearsal
+     4  east  position  number 0  written
+     4  west  position  number 0  written
+     1  west  ledger    number 0  other job
+```
+With no names, each desk would copy 8 pages of positions. `other job` means that the object has writers,
+and the worker's job isn't among them. Each of a report's `writes` has its worker's `job`, and its
+`in_rehearsal()` is `:quiet`, `:other_job` or `:written`.
+
+A name is any text, compared exactly, and there's no limit on the number of jobs. An empty name means no
+name, and all that's rehearsed or declared with no name counts as one more job.
+
 ## The calls
 An object is a fixed count of references and a fixed count of 64-bit numbers.
 
@@ -49,11 +99,13 @@ An object is a fixed count of references and a fixed count of 64-bit numbers.
 |-|-|-|
 | Heap | `new(page_size)` | Makes an empty heap. Pages are 4,096 bytes, or a power of two from 64 bytes to 1 GiB. |
 | | `kind(name)`, `allocate(kind, refs, numbers)` | Makes an object. Reports describe it by its kind. |
-| | `rehearse(job)` | Runs the job in a throwaway worker, and notes what it writes. Rehearsals add up. |
+| | `rehearse(job, job_name)` | Runs the job in a throwaway worker, and notes what it writes. A job's rehearsals add up. The name is optional. |
+| | `declare_writes(kind, job_name)` | Counts every object of the kind, loaded before or after, as written by the job. The name is optional. |
 | | `arrange()` | Drops what no root leads to, compacts the rest, and returns a Snapshot. |
 | Heap, Worker | `number`, `set_number`, `ref`, `set_ref` | Reads or writes a field. `number_count` and `ref_count` say how many there are. |
 | | `root(name)`, `set_root(name, ref)` | Names an object, which keeps it alive. |
 | Snapshot | `fork()` | Clones a Worker. Workers can run on different threads. |
+| | `fork_for(job_name)` | Clones a Worker for a job. A name that was never rehearsed or declared fails with `:unknown_job`. |
 | | `report(workers)` | Returns the pages shared, the pages copied, and the write that caused each copy. |
 | | `pages_of(ref)`, `bytes()` | Says where an object lies, or how large the snapshot is. |
 | Worker | `allocate(refs, numbers)` | Makes a private object. |
@@ -65,7 +117,8 @@ and `collect` moves that worker's private ones. Get a new Ref from a root or a f
 another worker's private one, another heap's, or a field that doesn't exist fails with a `Problem`.
 
 A heap can have 2,048 kinds, and an object 67,108,863 references and as many numbers. The package's
-only port is `Random`, which `Heap.new` uses to tell one heap's Refs from another's.
+only port is `Random`, which `Heap.new` uses to tell one heap's Refs from another's. Heaps that are
+given the same fake randomness may confuse their Refs.
 
 ## Speed
 `stet build bench/main.stet -o tmp/bench && tmp/bench 4096` runs the demo's job on 4 GiB. On four cores:
@@ -82,9 +135,22 @@ Each worker copies 3,065 pages, against 392,235 without arranging. The bank's ru
 the rehearsal, which copies pages as an unarranged worker would. The benchmark then reaches 6.2 GiB as it
 loads the random graph, for which it keeps 1.5 GiB of Refs.
 
+`stet build bench/jobs.stet -o tmp/jobs && tmp/jobs 4096` measures named jobs on 4 GiB, with 20 million
+securities and 396,000 positions. Each pair of figures is with no names, and then with them.
+
+| Jobs | Workers | Pages copied | Rehearse | Arrange |
+|-|-|-|-|-|
+| Daily, and month end, which writes 4 million securities | 30 daily | 6,123,300 → 92,790 | 2.0 s → 2.6 s | 2.0 s → 3.3 s |
+| 30 desks | One each | 92,790 → 3,122 | 1.2 s → 1.1 s | 1.4 s → 1.5 s |
+| 1,000 desks | One each | 395,850 → 4,065 | 1.2 s → 1.1 s | 1.4 s → 1.5 s |
+
 When you plan for memory, allow for these too. They were measured by hand.
 - Arranging moves the quiet objects in place, but holds the written ones twice for a moment. One write
   makes a whole object written, so a heap of a few large, written tables needs twice its size.
+- Naming those 1,000 desks adds about 90 MiB to a peak of 4.3 GiB. Jobs that overlap at random cost more:
+  1,000 that each write any 4,000 positions add 360 MiB, and the snapshot keeps their sets of writers.
+- If any job has a name, arranging also needs 24 bytes for each written object, and 1/64 of the heap's
+  size. With all 20 million securities declared by 1,000 jobs, it takes 6 s and peaks at 8.7 GiB.
 - Arranging gives the garbage's memory back only if that was more than half of the heap.
 - In an isolated task, `rehearse` and `arrange` copy the whole heap for a moment. Stet does the same in a
   pool's task, so call them from `main`.
@@ -94,18 +160,22 @@ When you plan for memory, allow for these too. They were measured by hand.
   object leads to, and every chain of references from those reads the same numbers afterward. In a
   copied page it changes only the references to private objects.
 - **Arranging** keeps every root, and every chain of references from one ends at an object with the
-  same kind, counts and numbers. No two objects overlap.
-- **Objects written in rehearsal share no page with quiet ones.** A rehearsal's worker notes just the
-  shared objects that it writes, those notes add up even if the job fails, and arranging goes by them.
+  same kind, counts and numbers, however jobs are named. No two objects overlap.
+- **No object that a job wrote or declared shares a page with a quiet one.** A rehearsal's worker notes
+  just the shared objects that it writes, and those are added to its own job and no other, even if it
+  fails. A declaration adds just its kind to just its job, or is refused and changes nothing.
+- **Written objects with the same writers lie side by side,** with no other object between them, and
+  there's no gap between any two groups.
 - **No call on a worker changes the memory that the workers share,** and a new worker reads exactly
-  what the snapshot has.
+  what the snapshot has, with or without a job. Cloning is refused only for a name that the snapshot
+  doesn't have.
 - **A new object** has the kind and the fields that were asked for, all empty or 0, and changes no other
   object. It's refused only for a count out of range or another heap's kind. While loading, only
   `set_root` changes a root, and only `set_number` and `set_ref` change an object.
 - **A write** changes its own field and no other word. It copies that field's page if the page was still
   shared, and no other, so a write to a private object copies none. No other call copies a page.
 - **A report** has the right counts of pages shared and copied, for a worker or a team. For each copy it
-  names the worker, the page, and the object, kind and field of the write that caused it.
+  names the worker, its job, the page, and the object, kind and field of the write that caused it.
 - **A Ref** is refused exactly when it's stale or another's, and a refused write changes nothing. No
   two rehearsals or workers of a heap accept each other's private Refs. A Ref that's accepted reaches
   only its own object's fields.
@@ -125,16 +195,21 @@ paths.stet shows that such a move leaves every chain of references reading the s
 
 ## What's only tested
 - That garbage is freed, and the sizes that `collect`, `bytes` and `private_bytes` give.
-- That arranging keeps the order of loading.
+- That naming jobs doesn't change the snapshot's size.
+- That the quiet objects and each group keep the order of loading, and the order of the groups.
+- That a snapshot has just the names that were rehearsed or declared.
 - That a rehearsal runs its job once, notes writes for all of that time, and passes on its failure.
 - Which `Problem` a refused call fails with.
-- The order of the writes in a team's report, each write's `was_rehearsed`, and a report's text.
-- That the calls work together. Generated runs load, rehearse several times with more loading between
-  and after, arrange, and work with calls that should be refused mixed in. They're compared with a plain
-  model, in which every worker is a full copy.
+- The order of the writes in a team's report, each write's `was_rehearsed` and `in_rehearsal()`, and a
+  report's text.
+- That the calls work together. Generated runs load, rehearse and declare for several jobs with more
+  loading between and after, arrange, and work with calls that should be refused mixed in. They're
+  compared with a plain model, in which every worker is a full copy.
 - That a worker's memory and the time of a collection don't grow with what it shares, apart from its
   page table, which has 4 bytes for each page.
-- Threads and size: scripts run thirty workers on threads over 1 GiB, and the largest object.
+- That neither memory nor the time to arrange grows as the number of jobs times the heap's size.
+- Threads and size: scripts run thirty workers on threads over 1 GiB, a thousand jobs over a million
+  securities, and the largest object.
 
 A Ref's owner and age, a field's index, and the indexes and sums that the compiler can't prove are
 checked at run time, on every call.
