@@ -1,7 +1,9 @@
 # Notes
 
 ## Open questions about the spec
-None.
+- Should a rehearsal forget the writes that its worker made before starting over? The ticket says that
+  it's then as if the worker had done nothing, but rule 4 covers all that a job wrote. They still count,
+  since a rehearsed job that ends each scenario by starting over would otherwise leave every object quiet.
 
 ## Rules that must always hold
 1. A worker's collection never causes a shared page to be copied.
@@ -18,6 +20,9 @@ None.
 9. Written objects with the same writers lie side by side, with no other object between them.
 10. Naming jobs never changes what a worker reads, or the size of the snapshot.
 11. Neither memory nor the time to arrange grows as the number of jobs times the heap's size.
+12. After starting over, a worker reads and reports just what a new worker for the same job would.
+13. Starting over changes no other worker.
+14. The time to start over goes by what the worker changed, and not by the heap's size.
 
 ## Other rules
 - One write makes an object written, and counts of writes don't matter.
@@ -39,10 +44,13 @@ None.
   affects only reports.
 - A rehearsal's own worker has no job, and reports every write as `written`.
 - A report's table has a `Job` column if any of its workers has a job, even one that copied nothing. Its
-  rows go costliest first, and ties in the order of their first writes.
+  rows go costliest first, and ties in the order of their first writes. A job named `-` prints like no job.
 - A worker never frees a shared object. So a private object that one holds survives even if the worker
   has no root that leads there.
 - A worker's roots are its own, and changing one copies no page.
 - In a team's report, a page is shared if none of those workers has copied it, and it counts as copied
   once for each that has.
 - A private object is on no page of the snapshot, so `pages_of` refuses its Ref as foreign.
+- Starting over lets go of the memory of the worker's copies, private objects and own roots.
+- Refs to shared objects last through starting over. Refs to private ones are stale for good, even once
+  a new object has the same address.
