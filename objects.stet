@@ -47,7 +47,7 @@ Problem is Shown {
   }
 }
 
-// Says whose object a Ref means, and how many times that owner had moved its objects by then.
+// Says whose object a Ref means, and how many times that owner had moved or dropped its objects.
 internal data Stamp { owner: u64, moves: Int }
 
 // A caller's reference to an object. It doesn't keep the object alive: only a root does.

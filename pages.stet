@@ -195,6 +195,17 @@ internal fn Pages.keep_private_refs(edit self, edit collector: Collector) {
   collector.keep_each(edit @copies, @private_refs)
 }
 
+// Shares every page again, and frees the copies. It visits only their entries in the table. What a
+// rehearsal has noted stays, since its job did write those objects.
+internal fn Pages.drop_copies(edit self) {
+  for fault in @faults { @table[fault.address >> @shift] = 0 }
+
+  // Clearing these would keep their memory.
+  @copies = []
+  @faults = []
+  @private_refs = BitSet.new()
+}
+
 fn Pages.copy_page(edit self, fault: Fault) {
   proved require fault.address < @shared.size and not @is_copied(fault.address >> @shift)
 

@@ -29,6 +29,12 @@ internal fn Roots.remove(edit self, name: Str) {
   if @inherited.has(name) { @removed.add(name) }
 }
 
+// Leaves just the inherited roots, and frees the memory of the changes.
+internal fn Roots.drop_changes(edit self) {
+  @own = Map()
+  @removed = Set()
+}
+
 // True if each root names an object, and each inherited one a shared object.
 internal spec fn Roots.are_sound(self, memory: Memory, shared_size: Int) -> Bool {
   memory.has_roots(@own)

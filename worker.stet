@@ -66,7 +66,7 @@ pub unique type Worker {
     if (old self).is_sound() { @has_stayed_sound(old self) }
   }
 
-// True of a Ref to a shared object, or to a private one that hasn't been through a collection.
+// True of a Ref to a shared object, or to a private one, until the worker collects or starts over.
 internal spec fn Worker.accepts(self, object: Ref?) -> Bool {
   ref = object else return true
   ref.stamp == @shared_stamp or ref.stamp == @private_stamp
@@ -362,6 +362,18 @@ pub fn Worker.collect(edit self) -> ignorable Collection {
     bytes_kept: @private_bytes(),
     bytes_freed: bytes_before - @private_bytes(),
   }
+}
+
+// Undoes all that the worker has done, as if it had just been cloned for the same job, and frees
+// its copies and its private objects. Refs to those objects go stale, and Refs to shared objects
+// last. In a rehearsal, the objects that it had written still count as written.
+pub fn Worker.start_over(edit self) {
+  @pages.drop_copies()
+  @roots.drop_changes()
+  @private_words = []
+
+  // New objects will reuse the old ones' addresses.
+  @private_stamp.moves += 1
 }
 
 // How many of the shared pages this worker has its own copy of.
