@@ -15,6 +15,7 @@ type Step =
   | set_ref(u8, u8, u8?)
   | set_root(u8, u8?)
   | collect
+  | start_over
   | pass_bad_ref(Call, u8, u8)
   | miss_fields(u8, Bool)
   | allocate_too_much
@@ -35,9 +36,12 @@ type Pair {
   worker: Worker,
   job_name: Text = "",
   model: Model,
+  first_model: Model,
   shared: List<Int>,
   refs: Map<Int, Ref> = Map(),
   shared_writes: List<Write> = [],
+  // The writes from before it last started over, which count only in a rehearsal.
+  undone_writes: List<Write> = [],
   // Refs that the worker has to refuse, and why.
   bad_refs: List<(Ref, Problem)>,
 }
@@ -82,6 +86,7 @@ fn Pair.take_step(edit self, step: Step) {
       @worker.set_root("root {name % 4}", @ref_of(target))
     }
     :collect => @collect()
+    :start_over => @start_over()
     :pass_bad_ref(call, choice, holder) => @pass_bad_ref(call, choice, holder)
     :miss_fields(object, is_below) => @miss_fields(object, is_below)
     :allocate_too_much => {
@@ -133,6 +138,18 @@ fn Pair.collect(edit self) {
   @compare()
 }
 
+// The model becomes a new worker's. The Refs to shared objects are kept, and not looked up again.
+fn Pair.start_over(edit self) {
+  @worker.start_over()
+  expect @worker.private_bytes() == 0 and @worker.pages_copied() == 0
+
+  @model = @first_model
+  @undone_writes.append(@shared_writes.take())
+  @bad_refs.append(@private_refs(:stale_ref))
+  @refs.retain((id, _) => @shared.has(id))
+  @compare()
+}
+
 // Walks both graphs from the roots and the known objects, and learns the Refs that it's missing.
 fn Pair.compare(edit self) {
   var pending = @refs.map((id, ref) => (some(id), some(ref))), seen = Set<Int>()
@@ -158,7 +175,7 @@ fn Pair.compare(edit self) {
 }
 
 fn new_pair(take worker: Worker, model: Model, bad_refs: [(Ref, Problem)]) -> Pair {
-  var pair = Pair { worker, model, shared: model.reachable([]), bad_refs }
+  var pair = Pair { worker, model, first_model: model, shared: model.reachable([]), bad_refs }
   pair.compare()
   pair
 }
@@ -194,7 +211,7 @@ fn rehearse(
     var pair = new_pair(replace(edit worker, spares.fork()), model, bad_refs)
     for step in rehearsal.steps { pair.take_step(step) }
     pair.compare()
-    written = Set.of(pair.shared_writes.map(write => write.id))
+    written = Set.of((pair.undone_writes + pair.shared_writes).map(write => write.id))
     bad_refs.append(pair.private_refs(:foreign_ref))
     swap(edit worker, edit pair.worker)
     if rehearsal.does_fail { fail JobFailed {} }
@@ -387,5 +404,23 @@ test "a heap agrees with the model over long runs" {
   })
 
   work = List.filled_by(720, _ => (u8(rng.below(3)), random_step(edit rng)))
+  run_whole_life(u32(seed), rehearsals, work)
+}
+
+fn scenario_step(edit rng: random.Rng) -> Step {
+  if rng.below(30) == 0 { :start_over } else { random_step(edit rng) }
+}
+
+test "a heap agrees with the model over many scenarios" {
+  seed = each(0..40)
+  var rng = random.new(2000 + seed)
+  rehearsals = List.filled_by(1 + seed % 3, _ => Rehearsal {
+    job: rng.below(4),
+    steps: List.filled_by(2 * seed, _ => scenario_step(edit rng)),
+    does_fail: rng.below(4) == 0,
+    then_loads: rng.below(2) == 0,
+  })
+
+  work = List.filled_by(720, _ => (u8(rng.below(3)), scenario_step(edit rng)))
   run_whole_life(u32(seed), rehearsals, work)
 }
