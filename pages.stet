@@ -198,7 +198,18 @@ internal fn Pages.keep_private_refs(edit self, edit collector: Collector) {
 // Shares every page again, and frees the copies. It visits only their entries in the table. What a
 // rehearsal has noted stays, since its job did write those objects.
 internal fn Pages.drop_copies(edit self) {
-  for fault in @faults { @table[fault.address >> @shift] = 0 }
+  claim identical(@shared, old @shared) and @shift == old @shift and @faults.is_empty()
+  claim identical(@written_objects, old @written_objects)
+  claim every page: Int { not @is_copied(page) }
+  claim every at in 0..@shared.size { @read(at) == @shared[at] and not @has_private_ref(at) }
+
+  for done, fault in @faults {
+    invariant every page, number in @table {
+      number == if (old @table)[page] <= done { 0 } else { (old @table)[page] }
+    }
+
+    @table[fault.address >> @shift] = 0
+  }
 
   // Clearing these would keep their memory.
   @copies = []

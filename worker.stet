@@ -48,17 +48,29 @@ pub unique type Worker {
   kind_names: Frozen<List<Text>>,
   // Only reports look at this.
   internal readonly job: Job?,
+  // What it was cloned from, and so what starting over goes back to.
+  origin: ProofOnly<Image>,
 }
   claim @private_stamp.owner != @shared_stamp.owner
+  claim identical(@pages.shared, @origin.words) and identical(@roots.inherited, @origin.roots)
+  claim @pages.shift == @origin.shift and @shared_stamp == @origin.stamp
+  claim @written_start == @origin.written_start and @kind_names == @origin.kind_names
+  // It keeps its snapshot and its job.
+  claim every pub method {
+    identical(@origin, old @origin) and identical(@job, old @job)
+  }
   // Nothing that a worker does changes the memory that the others read.
   claim every pub method { identical(@pages.shared, old @pages.shared) }
-  // Only a write to a field copies a page, or is noted in a rehearsal.
-  claim every pub method except [set_number, set_ref] { @pages.faults == old @pages.faults }
+  // Only a write to a field copies a page, or is noted in a rehearsal. Only starting over drops a
+  // copy.
+  claim every pub method except [set_number, set_ref, start_over] {
+    @pages.faults == old @pages.faults
+  }
   claim every pub method except [set_number, set_ref, start_rehearsal] {
     identical(@pages.written_objects, old @pages.written_objects)
   }
-  // Only a collection changes which Refs it accepts.
-  claim every pub method except [collect] {
+  // Only collecting and starting over change which Refs it accepts.
+  claim every pub method except [collect, start_over] {
     @shared_stamp == old @shared_stamp and @private_stamp == old @private_stamp
   }
   // It stays sound. The calls that store something say so themselves, as it depends on their Refs.
@@ -82,6 +94,9 @@ internal spec fn Worker.is_sound(self) -> Bool {
   base = @pages.shared.size
   view.is_sound()
     and @roots.are_sound(view, base)
+    // What it would go back to is sound too, and has the same shared objects.
+    and @origin.is_sound()
+    and (every at in 0..base { view.layout[at] == @origin.layout[at] })
     // No object is partly shared, and no shared header has been written.
     and (every at in 0..base { view.layout[at].end() <= base })
     and (every at in 0..base {
@@ -136,9 +151,10 @@ spec fn Worker.has_written(self, earlier: Worker, object: Ref, offset: Int, word
     }
 }
 
-// True if it reads just what the image has, and has copied nothing.
+// True if it's a clone of the image, reads just what that has, and has copied nothing.
 internal spec fn Worker.starts_from(self, image: Image) -> Bool {
-  @memory() == image.memory()
+  identical(@origin, image)
+    and @memory() == image.memory()
     and (every name: Text { @roots.get(name) == image.roots.get(name) })
     and @written_start == image.written_start
     and @kind_names == image.kind_names
@@ -163,6 +179,7 @@ internal fn Worker.new(image: Image, number: Size, take job: Job? = none) -> Wor
     written_start: image.written_start,
     kind_names: image.kind_names,
     job,
+    origin: proof_only(image),
   }
 }
 
@@ -368,9 +385,21 @@ pub fn Worker.collect(edit self) -> ignorable Collection {
 // its copies and its private objects. Refs to those objects go stale, and Refs to shared objects
 // last. In a rehearsal, the objects that it had written still count as written.
 pub fn Worker.start_over(edit self) {
+  // This is what `fork` claims of a new worker.
+  claim if (old self).is_sound() { @starts_from(@origin) }
+  claim @private_bytes() == 0 and @pages_copied() == 0
+
+  // It retires the stamp of the private references, and not that of the shared ones.
+  claim @private_stamp.moves > old @private_stamp.moves and @shared_stamp == old @shared_stamp
+  claim @private_stamp.owner == old @private_stamp.owner
+
+  // It makes no new page table, which would take time by the heap's size.
+  claim never allocates
+
   @pages.drop_copies()
   @roots.drop_changes()
   @private_words = []
+  @layout = proof_only(@origin.layout)
 
   // New objects will reuse the old ones' addresses.
   @private_stamp.moves += 1
