@@ -131,6 +131,7 @@ internal fn compact(
   spec planned = planned_moves(sorts_of(blocks), written_start, grouped.members, loaded_size)
   layout = proof_only(planned.new_layout(layout))
   proof if is_sound {
+    // The planned moves explain the new memory and the new roots.
     prove planned.turns(heap, Memory { words, layout })
     prove planned.carries(old roots, roots)
     moving_keeps_sound(heap, Memory { words, layout }, planned)

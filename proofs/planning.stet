@@ -47,8 +47,6 @@ proof fn destinations_differ(sorts: [Sort], written_start: Int) {
     if sort != :garbage {
       (destination(sorts, written_start, at) >= written_start) == (sort == :written)
     }
-  } by {
-    count_grows(sorts, :quiet, at, sorts.size)
   }
 
   // Of two words of one sort, the later one counts the earlier.
@@ -58,7 +56,5 @@ proof fn destinations_differ(sorts: [Sort], written_start: Int) {
         destination(sorts, written_start, a) != destination(sorts, written_start, b)
       }
     }
-  } by {
-    count_grows(sorts, sorts[b], b, a)
   }
 }
