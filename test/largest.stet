@@ -23,4 +23,7 @@ fn main() {
   if worker.report().writes.map(write => write.field) != [:ref(last)] {
     panic("the report is wrong")
   }
+
+  worker.start_over()
+  if worker.ref(huge, last) is not none or worker.pages_copied() != 0 { panic("a write is left") }
 }
