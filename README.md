@@ -110,11 +110,16 @@ An object is a fixed count of references and a fixed count of 64-bit numbers.
 | | `pages_of(ref)`, `bytes()` | Says where an object lies, or how large the snapshot is. |
 | Worker | `allocate(refs, numbers)` | Makes a private object. |
 | | `collect()` | Frees the private objects that no root or shared object leads to. It runs only when you call it. |
+| | `start_over()` | Undoes the worker's writes and its changes to roots, and frees its copied pages and private objects. It keeps its job. |
 | | `private_bytes()`, `pages_copied()`, `report()` | Says what this worker costs. |
 
 **A `Ref` doesn't keep its object alive, and goes stale when objects move.** `arrange` moves them all,
 and `collect` moves that worker's private ones. Get a new Ref from a root or a field. A stale Ref,
 another worker's private one, another heap's, or a field that doesn't exist fails with a `Problem`.
+
+**To run one scenario after another in a worker, call `start_over()` between them.** The worker then
+reads and reports just what a new one would. Refs to shared objects last, so look up your tables once.
+Refs to private objects go stale. In a rehearsal, what every scenario wrote counts as written.
 
 A heap can have 2,048 kinds, and an object 67,108,863 references and as many numbers. The package's
 only port is `Random`, which `Heap.new` uses to tell one heap's Refs from another's. Heaps that are
@@ -144,6 +149,9 @@ securities and 396,000 positions. Each pair of figures is with no names, and the
 | 30 desks | One each | 92,790 → 3,122 | 1.2 s → 1.1 s | 1.4 s → 1.5 s |
 | 1,000 desks | One each | 395,850 → 4,065 | 1.2 s → 1.1 s | 1.4 s → 1.5 s |
 
+Starting over takes time by what the worker changed. Measured by hand on 4 GiB, it takes under 1 µs
+after a scenario that copied one page, under 10 µs after 1,000, and about 20 ms after all million.
+
 When you plan for memory, allow for these too. They were measured by hand.
 - Arranging moves the quiet objects in place, but holds the written ones twice for a moment. One write
   makes a whole object written, so a heap of a few large, written tables needs twice its size.
@@ -169,6 +177,9 @@ When you plan for memory, allow for these too. They were measured by hand.
 - **No call on a worker changes the memory that the workers share,** and a new worker reads exactly
   what the snapshot has, with or without a job. Cloning is refused only for a name that the snapshot
   doesn't have.
+- **Starting over** leaves a worker as it was cloned. Every field and root reads as in the snapshot, and
+  it has the same job, no private object, no copied page and no write to report. It still accepts its
+  Refs to shared objects, and refuses its earlier private ones. A rehearsal keeps what it has noted.
 - **A new object** has the kind and the fields that were asked for, all empty or 0, and changes no other
   object. It's refused only for a count out of range or another heap's kind. While loading, only
   `set_root` changes a root, and only `set_number` and `set_ref` change an object.
@@ -185,10 +196,11 @@ paths.stet shows that such a move leaves every chain of references reading the s
 
 ### Where the proofs stop
 - They're about calls that return. Nothing proves that a call ends, or that it doesn't panic.
-- Each is about one call. What's kept, which pages objects get, and what a Ref reaches are proved of a
-  sound heap or worker, given Refs that point at its objects. It's proved that a new heap is sound, that
-  each call keeps it so, and that `allocate`, `root` and `ref` return only such Refs. But no claim joins
-  those steps over a whole program, or over a rehearsal's job, which is the caller's code.
+- Each is about one call. What's kept, which pages objects get, what a Ref reaches and what starting over
+  restores are proved of a sound heap or worker, given Refs that point at its objects. It's proved that a
+  new heap is sound, that each call keeps it so, and that `allocate`, `root` and `ref` return only such
+  Refs. But no claim joins those steps over a whole program, or over a rehearsal's job, which is the
+  caller's code.
 - Heaps are told apart by a random 63-bit number, and workers by that number plus a count. The proofs
   take it that those of different heaps never coincide. A fake `Random` whose bytes repeat, or give
   numbers close together, would break that, so give all of a test's heaps one `FakeRandom`, or none.
@@ -203,13 +215,14 @@ paths.stet shows that such a move leaves every chain of references reading the s
 - The order of the writes in a team's report, each write's `was_rehearsed` and `in_rehearsal()`, and a
   report's text.
 - That the calls work together. Generated runs load, rehearse and declare for several jobs with more
-  loading between and after, arrange, and work with calls that should be refused mixed in. They're
-  compared with a plain model, in which every worker is a full copy.
+  loading between and after, arrange, work and start over, with calls that should be refused mixed in.
+  They're compared with a plain model, in which every worker is a full copy.
 - That a worker's memory and the time of a collection don't grow with what it shares, apart from its
   page table, which has 4 bytes for each page.
+- That starting over lets go of the worker's memory, and that its time doesn't grow with the heap.
 - That neither memory nor the time to arrange grows as the number of jobs times the heap's size.
 - Threads and size: scripts run thirty workers on threads over 1 GiB, a thousand jobs over a million
-  securities, and the largest object.
+  securities, 100,000 scenarios over 60 million numbers, and the largest object.
 
 A Ref's owner and age, a field's index, and the indexes and sums that the compiler can't prove are
 checked at run time, on every call.
