@@ -107,7 +107,7 @@ An object is a fixed count of references and a fixed count of 64-bit numbers.
 | Snapshot | `fork()` | Clones a Worker. Workers can run on different threads. |
 | | `fork_for(job_name)` | Clones a Worker for a job. A name that was never rehearsed or declared fails with `:unknown_job`. |
 | | `report(workers)` | Returns the pages shared, the pages copied, and the write that caused each copy. |
-| | `pages_of(ref)`, `bytes()` | Says where an object lies, or how large the snapshot is. |
+| | `pages_of(ref)`, `bytes()` | Says where a shared object lies, or how large the snapshot is. |
 | Worker | `allocate(refs, numbers)` | Makes a private object. |
 | | `collect()` | Frees the private objects that no root or shared object leads to. It runs only when you call it. |
 | | `start_over()` | Undoes the worker's writes and its changes to roots, and frees its copied pages and private objects. It keeps its job. |
@@ -170,8 +170,8 @@ When you plan for memory, allow for these too. They were measured by hand.
 - **Arranging** keeps every root, and every chain of references from one ends at an object with the
   same kind, counts and numbers, however jobs are named. No two objects overlap.
 - **No object that a job wrote or declared shares a page with a quiet one.** A rehearsal's worker notes
-  just the shared objects that it writes, and those are added to its own job and no other, even if it
-  fails. A declaration adds just its kind to just its job, or is refused and changes nothing.
+  exactly the shared objects that it writes. They count as written by that job and no other, even if the
+  rehearsal fails. A declaration affects only its own kind and job, and a refused one changes nothing.
 - **Written objects with the same writers lie side by side,** with no other object between them, and
   there's no gap between any two groups.
 - **No call on a worker changes the memory that the workers share,** and a new worker reads exactly
@@ -179,7 +179,8 @@ When you plan for memory, allow for these too. They were measured by hand.
   doesn't have.
 - **Starting over** leaves a worker as it was cloned. Every field and root reads as in the snapshot, and
   it has the same job, no private object, no copied page and no write to report. It still accepts its
-  Refs to shared objects, and refuses its earlier private ones. A rehearsal keeps what it has noted.
+  Refs to shared objects, and refuses its earlier private ones. In a rehearsal, its earlier writes still
+  count.
 - **A new object** has the kind and the fields that were asked for, all empty or 0, and changes no other
   object. It's refused only for a count out of range or another heap's kind. While loading, only
   `set_root` changes a root, and only `set_number` and `set_ref` change an object.
@@ -191,22 +192,23 @@ When you plan for memory, allow for these too. They were measured by hand.
   two rehearsals or workers of a heap accept each other's private Refs. A Ref that's accepted reaches
   only its own object's fields.
 
-memory.stet defines a *sound* heap or worker, moves.stet what it means to move objects unharmed, and
-paths.stet shows that such a move leaves every chain of references reading the same.
+A heap or a worker is *sound* if its objects don't overlap, and every root and reference leads to an
+object or is empty. memory.stet defines that, and moves.stet defines moving objects unharmed. paths.stet
+shows that such a move leaves every chain of references reading the same.
 
 ### Where the proofs stop
 - They're about calls that return. Nothing proves that a call ends, or that it doesn't panic.
-- Each is about one call. What's kept, which pages objects get, what a Ref reaches and what starting over
-  restores are proved of a sound heap or worker, given Refs that point at its objects. It's proved that a
-  new heap is sound, that each call keeps it so, and that `allocate`, `root` and `ref` return only such
-  Refs. But no claim joins those steps over a whole program, or over a rehearsal's job, which is the
-  caller's code.
+- Each is about one call, and many assume a sound heap or worker, and Refs that point at its objects.
+  It's proved that a new heap is sound, that each call keeps it so, and that `allocate`, `root` and `ref`
+  return only such Refs. But no claim joins those steps over a whole program, or over a rehearsal's job,
+  which is your code.
 - Heaps are told apart by a random 63-bit number, and workers by that number plus a count. The proofs
   take it that those of different heaps never coincide. A fake `Random` whose bytes repeat, or give
   numbers close together, would break that, so give all of a test's heaps one `FakeRandom`, or none.
 
 ## What's only tested
 - That garbage is freed, and the sizes that `collect`, `bytes` and `private_bytes` give.
+- That a new heap starts with no kind declared. Keeping quiet objects off the written pages relies on it.
 - That naming jobs doesn't change the snapshot's size.
 - That the quiet objects and each group keep the order of loading, and the order of the groups.
 - That a snapshot has just the names that were rehearsed or declared.
@@ -220,7 +222,9 @@ paths.stet shows that such a move leaves every chain of references reading the s
 - That a worker's memory and the time of a collection don't grow with what it shares, apart from its
   page table, which has 4 bytes for each page.
 - That starting over lets go of the worker's memory, and that its time doesn't grow with the heap.
-- That neither memory nor the time to arrange grows as the number of jobs times the heap's size.
+- That neither memory nor the time to arrange grows as the number of jobs times the heap's size. The
+  tests' jobs write separate objects or declare whole kinds. Where many jobs overlap at random, memory
+  does grow that way, and can reach gigabytes on a small heap (REVIEWS.md).
 - Threads and size: scripts run thirty workers on threads over 1 GiB, a thousand jobs over a million
   securities, 100,000 scenarios over 60 million numbers, and the largest object.
 
