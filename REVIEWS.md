@@ -50,3 +50,45 @@ README.md or NOTES.md names each of these. I tried them, and they could hurt a u
 The other named gaps behave as described: a rehearsal counts the writes from before starting over, a job
 that swaps its worker panics, an unrooted shared object keeps its private ones, and heaps with the same
 fake randomness accept each other's Refs.
+
+## 2027-01-08, at 083f04f
+A second review, of what the first didn't try. I found no new bug. The code hasn't changed, so the bug
+and the gaps above still stand.
+
+### What I tried
+- 3,000 random heaps of thousands of objects, against a layout that I worked out from the rules. They
+  had pages of 64 bytes to 16 MiB, objects that end at or beside a multiple of 32,768 words, up to 9,000
+  jobs, loading between rehearsals, and rehearsals that fail or start over. The links, the marked
+  numbers, each object's pages, the sizes and the copying writes all matched.
+- A heap of 16.25 GiB, whose addresses pass 2^31, through rehearsing, arranging, collecting and reporting.
+- 2,000 workers cloned from a snapshot behind a lock, in isolated tasks on four threads. The snapshot
+  was replaced while they ran, and five of them panicked on purpose. The other 1,995 kept their own data.
+- A rehearsal cut off by a deadline, and 2,000 heaps made on threads, whose Refs all differed.
+- Rehearsing under `tasks.within`, `tasks.map_index`, `cores.map`, `cores.each` and `parallel_each`, none
+  of which copies the heap. Loading and dropping 0.8 GiB six times leaked nothing.
+- Reports of five million writes, and of 50,000 workers that each have their own job.
+- Copying a worker, arranging twice, forging a Ref or a Kind, and using the heap inside its own
+  rehearsal. None of them compiles.
+- The tests as JavaScript, and `stet prove deps` in a program that adds the package. Both pass.
+
+### For the owner to decide
+No rule plainly forbids these, and README.md doesn't warn of them, but they could hurt a user.
+- **A stale Ref isn't refused by `==`, or as a Map's key.** Load a rooted account, and put its Ref in a
+  `Map<Ref, Text>`. A job that gets the account from its root finds it in that Map in rehearsal. In a
+  cloned worker the same code finds nothing, and gets no `Problem`. Likewise, a private object's Refs
+  from before and after `collect` are unequal. Reading through the stale Ref is refused, as it should be.
+- **Once any job has a name, rehearsals keep about 37 more bytes for each object that they write,** until
+  `arrange` ends. That's on top of the 24 in README.md's plan for memory, and applies to unnamed
+  rehearsals too. Below, one rehearsal writes all of 20 million objects of three numbers, in a heap of
+  762 MiB. That plan allows for about 1,920 MiB with names.
+
+  | The rehearsal | Its time | Peak memory, through `arrange` |
+  |-|-|-|
+  | Has no name | 0.7 s | 1,450 MiB |
+  | Has no name, and a named job that writes nothing follows it | 0.6 s | 1,907 MiB |
+  | Has no name, and that job comes first | 3.3 s | 2,623 MiB |
+  | Has a name | 3.4 s | 2,623 MiB |
+
+- **Even from `main`, each rehearsal takes time by the heap's size.** 100,000 jobs of one write each took
+  0.25 s to rehearse on 20 MiB, 4.6 s on 1 GiB and 27 s on 4 GiB. A thousand took only 0.26 s on 4 GiB,
+  and rule 11 limits just memory and the time to arrange.
