@@ -2,6 +2,7 @@
 
 import forkheap { Heap }
 import tasks
+import ../bench/positions { Outcome }
 import ./fixtures { account, heap_of_accounts }
 
 fn rehearse_desks(edit heap: Heap, desks: Size, first_account: Size) {
@@ -45,4 +46,26 @@ test "neither rehearsing nor arranging visits the heap once for each job" {
     rehearse_desks(edit heap, 1000, first_account: 99_000)
     expect heap.arrange().bytes() > 3_200_000
   }) succeeds
+}
+
+test "a thousand jobs that each write a random half of the positions take little memory" {
+  set_time_limit(120s)
+  expect tasks.isolated(limits: tasks.Limits { memory: 100 << 20 }, () => {
+    var heap = positions.load(20_000)
+    positions.rehearse_overlapping(edit heap, one_in: 2)
+    var snapshot = heap.arrange()
+    positions.outcome(edit snapshot, "job 0")
+  }) == Outcome { bytes: 803_840, pages_copied: 157, for_other_jobs: 73 }
+}
+
+test "a name adds little to the memory of a rehearsal that writes every object" {
+  (first_name, second_name) = each(("", ""), ("", "daily"), ("idle", ""))
+
+  // The heap has 16 MB, and an isolated task holds it twice for a moment.
+  expect tasks.isolated(limits: tasks.Limits { memory: 48 << 20 }, () => {
+    var heap = positions.load(400_000)
+    heap.rehearse((edit _worker) => {}, first_name)
+    heap.rehearse((edit worker) => positions.write_all(edit worker), second_name)
+    heap.arrange().bytes()
+  }) == 16_003_072
 }
