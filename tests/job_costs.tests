@@ -1,6 +1,8 @@
-// Neither memory nor the time to arrange should grow as the number of jobs times the heap's size.
+// Jobs should cost memory and time by what they wrote, and not by their number times the heap's
+// size.
 
 import forkheap { Heap }
+import random
 import tasks
 import ../bench/positions { Outcome }
 import ./fixtures { account, heap_of_accounts }
@@ -68,4 +70,59 @@ test "a name adds little to the memory of a rehearsal that writes every object" 
     heap.rehearse((edit worker) => positions.write_all(edit worker), second_name)
     heap.arrange().bytes()
   }) == 16_003_072
+}
+
+type Doublings = Int where 0 <= it <= 8
+
+// Each job writes accounts at random, so they overlap a lot if there are few and seldom if there
+// are many.
+data Workload {
+  seed: u32,
+  accounts: Doublings,
+  jobs: Doublings,
+  writes: Doublings,
+  does_repeat: Bool,
+  does_declare: Bool,
+}
+
+fn Workload.expect_within_plan(self) {
+  (accounts, jobs, writes) = (128 << @accounts, 1 << @jobs, 4 << @writes)
+  for_heap = (256 << 10) + 3 * 32 * accounts
+  for_names = 6 * jobs * min(writes, accounts) + 160 * min(jobs * writes, accounts) + 600 * jobs
+  expect tasks.isolated(limits: tasks.Limits { memory: for_heap + for_names }, () => {
+    var heap = heap_of_accounts(accounts, page_size: 512)
+    for job in 0..jobs {
+      if @does_declare {
+        heap.declare_writes(heap.kind(if job % 8 == 7 { "account" } else { "table" }), "job {job}")
+      }
+
+      for _ in 0..if @does_repeat { 3 } else { 1 } {
+        var rng = random.new(Int(@seed) + job)
+        heap.rehearse((edit worker) => {
+          for _ in 0..writes {
+            worker.set_number(account(worker, rng.below(accounts)), 0, 1)
+          }
+        }, "job {job}")
+      }
+    }
+
+    _ = heap.arrange()
+  }) succeeds
+}
+
+test "names take a few bytes for each object that a job wrote" (workload: Workload) {
+  set_time_limit(120s)
+  workload.expect_within_plan()
+}
+
+test "that holds for the most and the largest jobs, however much they overlap" {
+  (accounts, has_extras) = (each(0, 3, 5, 8), each(false, true))
+  Workload {
+    seed: 1,
+    accounts,
+    jobs: 8,
+    writes: 8,
+    does_repeat: has_extras,
+    does_declare: has_extras,
+  }.expect_within_plan()
 }
