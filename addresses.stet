@@ -37,6 +37,15 @@ internal fn AddressSet.add_all(edit self, other: AddressSet) {
   for n, chunk in other.chunks { @chunks[n].add_all(chunk) }
 }
 
+internal fn AddressSet.list(self) -> List<Size> {
+  var addresses = List<Size>()
+  for n, chunk in @chunks {
+    for offset in chunk.iter() { addresses.push(n * chunk_size + offset) }
+  }
+
+  addresses
+}
+
 fn AddressSet.grow_to(edit self, count: Size) {
   claim @chunks.size >= count and every at: Int { @has(at) == (old self).has(at) }
 

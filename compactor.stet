@@ -10,13 +10,13 @@
 part proofs/grouping, proofs/marking, proofs/moving, proofs/planning
 
 import ./addresses { AddressSet, chunk_size }
-import ./groups { Group, Member, MemberIndex, are_same_members, is_covered, is_laid_out, lay_out }
-import ./job_sets { AnyJob, sets_differ }
+import ./groups { Member, MemberIndex, are_same_members, is_covered, is_laid_out, lay_out }
 import ./jobs { Jobs }
 import ./memory { Memory, Object }
 import ./moves { Moves, moving_keeps_sound }
 import ./objects { Header, no_object, word_bytes }
 import ./pages { PageShift }
+import ./roster { Roster }
 
 // How many cache misses to keep under way at once.
 const lookahead = 32
@@ -73,20 +73,18 @@ spec fn is_planned(blocks: [Block], written_start: Int) -> Bool {
   }
 }
 
-// The written objects start at the end of the heap if there are none. Their groups are only listed
-// if some job has a name.
-internal data Arrangement { written_start: Size, groups: List<Group> }
+// The written objects start at the end of the heap if there are none.
+internal data Arrangement { written_start: Size, roster: Roster }
 
 internal fn compact(
   edit words: List<Int>,
   edit roots: Map<Text, Size>,
-  edit jobs: Jobs,
+  take jobs: Jobs,
   shift: PageShift,
   edit layout: ProofOnly<List<Object>>,
 ) -> Arrangement {
   spec heap = Memory { words: old words, layout: old layout }
-  spec is_sound =
-    heap.is_sound() and heap.has_roots(old roots) and heap.has_starts(old jobs.rehearsed)
+  spec is_sound = heap.is_sound() and heap.has_roots(old roots) and (old jobs).are_sound(heap)
   claim if is_sound {
     Memory { words, layout }.is_sound() and Memory { words, layout }.has_roots(roots)
   }
@@ -103,7 +101,8 @@ internal fn compact(
   loaded_size = words.size
   var blocks = List.filled(loaded_size.ceil_div(64), Block {})
   mark_reachable(roots, words, edit blocks, layout)
-  mark_written(jobs.rehearsed, words, edit blocks, layout)
+  mark_written(jobs.unnamed_writes, words, edit blocks, layout)
+  mark_written(jobs.named_writes, words, edit blocks, layout)
   mark_written(jobs.declared_objects(words, layout), words, edit blocks, layout)
   prove if is_sound {
     is_marking(sorts_of(blocks), heap, [], []) and marks_written(sorts_of(blocks), heap, jobs)
@@ -112,7 +111,7 @@ internal fn compact(
   Area { start: written_start, end } = plan_moves(edit blocks, shift)
 
   // With no names there's just one group, and the blocks already say where its objects go.
-  var members = if jobs.has_names() { list_members(words, blocks, edit jobs, layout) } else { [] }
+  var members = if jobs.has_names() { list_members(words, blocks, jobs, layout) } else { [] }
   spec listed = members
   groups = lay_out(edit members, written_start)
   proof if is_sound and jobs.has_names() {
@@ -124,7 +123,10 @@ internal fn compact(
     is_grouping(grouped.members, sorts_of(blocks), written_start, heap)
   }
 
-  prove if is_sound { have_writers(grouped.members, heap, old jobs, jobs) }
+  prove if is_sound { have_writers(grouped.members, heap, jobs) }
+
+  // This frees most of what the jobs hold before moving, which is when memory peaks.
+  roster = jobs.into_roster(groups, words)
   move_objects(edit words, blocks, grouped, written_start, end, layout)
   mend_roots(edit roots, blocks, grouped, proof_only(written_start))
 
@@ -143,12 +145,12 @@ internal fn compact(
       old jobs,
       word_bytes << shift,
     )
-    plan_groups(sorts_of(blocks), written_start, grouped.members, heap, old jobs, jobs)
+    plan_groups(sorts_of(blocks), written_start, grouped.members, heap, old jobs)
   }
 
   // Shrinking copies the list, so it's only worth the peak in memory if most of it was garbage.
   if words.size < loaded_size / 2 { words.shrink_to_fit() }
-  Arrangement { written_start, groups }
+  Arrangement { written_start, roster }
 }
 
 // Marking mostly waits for memory. So each target is prefetched and put in a short queue, and only
@@ -364,28 +366,28 @@ fn plan_moves(edit blocks: [Block], shift: PageShift) -> Area {
 fn list_members(
   words: [Int],
   blocks: [Block],
-  edit jobs: Jobs,
+  jobs: Jobs,
   layout: ProofOnly<List<Object>>,
 ) -> List<Member> {
   spec heap = Memory { words, layout }
   spec sorts = sorts_of(blocks)
   spec is_sound = heap.is_sound() and marks_whole_objects(sorts, heap)
-  claim jobs.has_only_added_sets(old jobs)
   claim if is_sound {
     are_members(result, sorts, heap, sorts.size)
-      and have_writers(result, heap, old jobs, jobs)
+      and have_writers(result, heap, jobs)
       and result.sum(member => Int(member.size)) == count_before(sorts, :written, sorts.size)
   }
 
+  labels = jobs.labels(words)
   var members = List<Member>(), at = 0
   while at < words.size {
-    invariant at >= 0 and jobs.has_only_added_sets(old jobs)
+    invariant at >= 0
     invariant if is_sound {
       at <= sorts.size and (at >= words.size or heap.is_start(at) or sorts[at] != :written)
     }
 
     invariant if is_sound { are_members(members, sorts, heap, at) }
-    invariant if is_sound { have_writers(members, heap, old jobs, jobs) }
+    invariant if is_sound { have_writers(members, heap, jobs) }
     invariant if is_sound {
       members.sum(member => Int(member.size)) == count_before(sorts, :written, at)
     }
@@ -393,7 +395,7 @@ fn list_members(
     spec before = at
     if is_written(blocks, at) {
       header = Header.of_word(words[at])
-      writers = jobs.writers_of(at, header.kind)
+      writers = labels.get(words, at)
       members.push(Member { from: at, size: u32(header.size()), writers })
       at += header.size()
       proof if is_sound { count_over_run(sorts, :written, before, at) }

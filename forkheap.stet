@@ -65,7 +65,7 @@ pub unique type Heap {
 spec fn Heap.memory(self) -> Memory { Memory { words: @words, layout: @layout } }
 
 spec fn Heap.is_sound(self) -> Bool {
-  @memory().is_sound() and @memory().has_roots(@roots) and @memory().has_starts(@jobs.rehearsed)
+  @memory().is_sound() and @memory().has_roots(@roots) and @jobs.are_sound(@memory())
 }
 
 // False of a Ref that the heap would accept although it has no object there. Only another heap that
@@ -295,13 +295,13 @@ pub fn Heap.arrange(take self) -> Snapshot {
     }
   }
 
-  Arrangement { written_start, groups } =
-    compactor.compact(edit @words, edit @roots, edit @jobs, page_shift(@page_size), edit @layout)
+  jobs = replace(edit @jobs, Jobs.new())
+  Arrangement { written_start, roster } =
+    compactor.compact(edit @words, edit @roots, jobs, page_shift(@page_size), edit @layout)
   (words, roots) = (Frozen.of(@words.take()), Frozen.of(replace(edit @roots, Map())))
   stamp = Stamp { ..@stamp, moves: @stamp.moves + 1 }
   image = @image(words, roots, stamp, written_start)
-  roster = Frozen.of((take @jobs).into_roster(groups))
-  Snapshot { image, roster, worker_count: @worker_count }
+  Snapshot { image, roster: Frozen.of(roster), worker_count: @worker_count }
 }
 
 fn Heap.image(

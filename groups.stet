@@ -2,13 +2,14 @@
 
 part proofs/laying_out
 
-import ./job_sets { JobSet }
+import ./labels { Label }
 
 // A written object that's kept, with its address before and after arranging. Sizes are in words.
-internal data Member { from: Size, to: Size = 0, size: u32, writers: JobSet }
+internal data Member { from: Size, to: Size = 0, size: u32, writers: Label }
 
-// The stretch of the arranged heap whose objects have just these writers.
-internal data Group { writers: JobSet, start: Size = 0, size: Size = 0 }
+// The stretch of the arranged heap whose objects have just these writers. `first` is where the
+// earliest of them was loaded.
+internal data Group { writers: Label, first: Size, start: Size = 0, size: Size = 0 }
 
 internal spec fn Member.covers(self, new: Int) -> Bool { @to <= new < @to + @size }
 
@@ -54,7 +55,7 @@ internal fn lay_out(edit members: [Member], start: Size) -> List<Group> {
   claim are_same_members(members, old members)
   claim is_laid_out(members, start, start + (old members).sum(member => Int(member.size)))
 
-  var groups = List<Group>(), positions = Map<JobSet, Size>()
+  var groups = List<Group>(), positions = Map<Label, Size>()
   fill_groups(edit members, edit groups, edit positions)
   spec filled = members
   line_up(edit groups, start)
@@ -80,11 +81,7 @@ internal fn lay_out(edit members: [Member], start: Size) -> List<Group> {
 }
 
 // Puts each member at the end of its group. For now, `to` counts from the group's start.
-fn fill_groups(
-  edit members: [Member],
-  edit groups: List<Group>,
-  edit positions: Map<JobSet, Size>,
-) {
+fn fill_groups(edit members: [Member], edit groups: List<Group>, edit positions: Map<Label, Size>) {
   proved require groups.is_empty(), positions.is_empty()
   claim are_same_members(members, old members)
     and has_filled(members, members.size, groups, positions)
@@ -96,7 +93,10 @@ fn fill_groups(
     invariant groups.sum(group => group.size) == (old members)[..done].sum(each => Int(each.size))
 
     position: Size = positions.get_or_insert(member.writers, groups.size)
-    if position == groups.size { groups.push(Group { writers: member.writers }) }
+    if position == groups.size {
+      groups.push(Group { writers: member.writers, first: member.from })
+    }
+
     member.to = groups[position].size
     groups[position].size += member.size
   }

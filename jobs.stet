@@ -1,35 +1,35 @@
 // A heap's jobs, and which of them write each object.
 
-import ./addresses { AddressSet, chunk_size }
+import bitset { BitSet }
+import ./addresses { AddressSet }
 import ./groups { Group }
-import ./job_sets { AnyJob, JobNumber, JobSet, JobSets, first_job_only, no_jobs }
+import ./labels { Labels, combine }
 import ./memory { Memory, Object }
 import ./objects { Header, KindNumber }
-import ./roster { Roster }
+import ./packed { in_order }
+import ./roster { JobNumber, Leader, Roster, Writes }
 
 const unnamed_job = 0
+
+// A job in a claim, whose number has no limit.
+internal spec data AnyJob { number: Int }
 
 internal type Jobs {
   // The named jobs, counted from 1.
   internal readonly numbers: Map<Text, JobNumber> = Map(),
-  internal readonly sets: JobSets = JobSets.new(),
-  // The addresses of the objects that any rehearsal has written.
-  internal readonly rehearsed: AddressSet = AddressSet.new(),
-  // Whose rehearsals those were. An object that's left out was written by the unnamed job alone, so
-  // a heap that names no job keeps nothing here.
-  rehearsers: Map<Size, JobSet> = Map(),
-  // The jobs that have declared each kind, up to the last kind that any has.
-  declarers: List<JobSet> = [],
+  by_job: List<Writes> = [Writes {}],
+  // The addresses of the objects that rehearsals with no name have written. They're left out of
+  // `by_job`, so a heap that names no job needs only this bitmap.
+  internal readonly unnamed_writes: AddressSet = AddressSet.new(),
+  // The objects that any other rehearsal has written, and the kinds that any job has declared.
+  internal readonly named_writes: AddressSet = AddressSet.new(),
+  declared: BitSet = BitSet.new(),
 }
-  claim every _, set in @rehearsers { @sets.is_set(set) }
-  claim every set in @declarers { @sets.is_set(set) }
+  claim @by_job.size == @numbers.size + 1
   // No two names have one number, and none has the unnamed job's.
   claim every _, number in @numbers { 1 <= number <= @numbers.size }
   claim every name, number in @numbers {
     every other, other_number in @numbers { name == other or number != other_number }
-  }
-  claim if @numbers.is_empty() {
-    @rehearsers.is_empty() and every set in @declarers { set == no_jobs or set == first_job_only }
   }
 
 // True if this is the job of that name. A name that's unknown has none.
@@ -38,13 +38,16 @@ internal spec fn Jobs.is_named(self, job: AnyJob, name: Str) -> Bool {
 }
 
 internal spec fn Jobs.has_rehearsed(self, job: AnyJob, at: Int) -> Bool {
-  0 <= at <= Size.largest()
-    and @rehearsed.has(at)
-    and @sets.contains(@rehearsers.get(at) else first_job_only, job)
+  if not (0 <= at <= Size.largest() and 0 <= job.number < @by_job.size) { return false }
+  if job.number == unnamed_job {
+    @unnamed_writes.has(at)
+  } else {
+    @by_job[job.number].rehearsed.has(at)
+  }
 }
 
 internal spec fn Jobs.has_declared(self, job: AnyJob, kind: KindNumber) -> Bool {
-  @sets.contains(@declarers_of(kind), job)
+  0 <= job.number < @by_job.size and @by_job[job.number].declared.has(kind)
 }
 
 internal spec fn Jobs.writes(self, job: AnyJob, object: Object) -> Bool {
@@ -54,10 +57,19 @@ internal spec fn Jobs.writes(self, job: AnyJob, object: Object) -> Bool {
   @has_rehearsed(job, object.start) or @has_declared(job, object.header.kind)
 }
 
-internal spec fn Jobs.is_declared(self, kind: KindNumber) -> Bool { @declarers_of(kind) != no_jobs }
+internal spec fn Jobs.is_rehearsed(self, at: Int) -> Bool {
+  0 <= at <= Int.max_value() and (@unnamed_writes.has(at) or @named_writes.has(at))
+}
+
+internal spec fn Jobs.is_declared(self, kind: KindNumber) -> Bool { @declared.has(kind) }
 
 internal spec fn Jobs.is_written(self, object: Object) -> Bool {
-  object.is_in(@rehearsed) or @is_declared(object.header.kind)
+  @is_rehearsed(object.start) or @is_declared(object.header.kind)
+}
+
+// True if each address that a rehearsal wrote is an object's.
+internal spec fn Jobs.are_sound(self, heap: Memory) -> Bool {
+  heap.has_starts(@unnamed_writes) and heap.has_starts(@named_writes)
 }
 
 internal spec fn Jobs.have_same_writers(self, a: Object, b: Object) -> Bool {
@@ -87,7 +99,7 @@ internal spec fn Jobs.has_added_rehearsal(
 ) -> Bool {
   has_added_name(@numbers, earlier.numbers, name)
     and (every at: Int {
-      @rehearsed.has(at) == (earlier.rehearsed.has(at) or written.has(at))
+      @is_rehearsed(at) == (earlier.is_rehearsed(at) or written.has(at))
     })
     and (every job: AnyJob {
       every at: Size {
@@ -95,8 +107,10 @@ internal spec fn Jobs.has_added_rehearsal(
           == (earlier.has_rehearsed(job, at) or (@is_named(job, name) and written.has(at)))
       }
     })
-    and @declarers == earlier.declarers
-    and @sets.extends(earlier.sets)
+    and identical(@declared, earlier.declared)
+    and every job: AnyJob {
+      every kind: KindNumber { @has_declared(job, kind) == earlier.has_declared(job, kind) }
+    }
 }
 
 // True if all that's new since `earlier` is that this job has declared this kind.
@@ -116,9 +130,11 @@ internal spec fn Jobs.has_added_declaration(
           == (earlier.has_declared(job, each) or (@is_named(job, name) and each == kind))
       }
     })
-    and identical(@rehearsed, earlier.rehearsed)
-    and identical(@rehearsers, earlier.rehearsers)
-    and @sets.extends(earlier.sets)
+    and identical(@unnamed_writes, earlier.unnamed_writes)
+    and identical(@named_writes, earlier.named_writes)
+    and every job: AnyJob {
+      every at: Size { @has_rehearsed(job, at) == earlier.has_rehearsed(job, at) }
+    }
 }
 
 internal fn Jobs.new() -> Jobs { Jobs {} }
@@ -130,56 +146,12 @@ internal fn Jobs.add_rehearsal(edit self, name: Str, written: AddressSet) {
   claim @has_added_rehearsal(old self, name, written)
 
   job = @add_name(name)
-  if not @has_names() {
-    @rehearsed.add_all(written)
-    return
+  if job == unnamed_job {
+    @unnamed_writes.add_all(written)
+  } else {
+    @named_writes.add_all(written)
+    @by_job[job].rehearsed.add_all(written.list())
   }
-
-  spec named = self
-  for n, chunk in written.chunks {
-    invariant @has_added_writes(named, job, at => written.has(at) and at / chunk_size < n)
-
-    for offset in chunk.iter() {
-      invariant @has_added_writes(
-        named,
-        job,
-        at => written.has(at)
-          and (at / chunk_size < n or (at / chunk_size == n and not _rest.has(at % chunk_size))),
-      )
-
-      @add_write(job, n * chunk_size + offset)
-    }
-  }
-}
-
-fn Jobs.add_write(edit self, job: JobSet, address: Size) {
-  proved require @has_names(), @sets.is_set(job)
-  claim @has_added_writes(old self, job, at => at == address)
-
-  earlier = @rehearsers_of(address)
-  @rehearsers[address] = @sets.union(earlier, job)
-  @rehearsed.add(address)
-}
-
-spec fn Jobs.has_added_writes(
-  self,
-  earlier: Jobs,
-  writers: JobSet,
-  is_new: fn(Int) -> Bool,
-) -> Bool {
-  identical(@numbers, earlier.numbers)
-    and @declarers == earlier.declarers
-    and @sets.extends(earlier.sets)
-    and (every at: Int {
-      @rehearsed.has(at) == (earlier.rehearsed.has(at) or is_new(at))
-    })
-    and every job: AnyJob {
-      every at: Size {
-        @has_rehearsed(job, at)
-          == (earlier.has_rehearsed(job, at)
-            or (earlier.sets.contains(writers, job) and is_new(at)))
-      }
-    }
 }
 
 // Notes that this job writes every object of this kind.
@@ -187,8 +159,8 @@ internal fn Jobs.declare(edit self, name: Str, kind: KindNumber) {
   claim @has_added_declaration(old self, name, kind)
 
   job = @add_name(name)
-  @declarers.grow_to(kind + 1, no_jobs)
-  @declarers[kind] = @sets.union(@declarers[kind], job)
+  @declared.add(kind)
+  @by_job[job].declared.push_unique(kind)
 }
 
 // Returns the addresses of the objects whose kinds have been declared.
@@ -205,7 +177,7 @@ internal fn Jobs.declared_objects(
   }
 
   var declared = AddressSet.new(), next = 0
-  if @declarers.is_empty() { return declared }
+  if @declared.is_empty() { return declared }
   while next < words.size {
     invariant if heap.is_sound() {
       (heap.is_start(next) or next == words.size) and every at: Int {
@@ -215,50 +187,52 @@ internal fn Jobs.declared_objects(
     }
 
     header = Header.of_word(words[next])
-    if @declarers_of(header.kind) != no_jobs { declared.add(next) }
+    if @declared.has(header.kind) { declared.add(next) }
     next += header.size()
   }
 
   declared
 }
 
-// Returns the jobs that wrote an object in rehearsal, or declared its kind.
-internal fn Jobs.writers_of(edit self, address: Size, kind: KindNumber) -> JobSet {
-  claim @has_only_added_sets(old self) and @sets.is_set(result)
-  claim every job: AnyJob {
-    @sets.contains(result, job) == (@has_rehearsed(job, address) or @has_declared(job, kind))
+// Returns labels that are equal for two objects exactly when they have the same writers.
+internal fn Jobs.labels(self, words: [Int]) -> Labels { @labels_among(0, @by_job.size, words) }
+
+// The same, going by just the jobs in first..end. Halving them means that a write is visited once
+// for each level, and not once for each job.
+fn Jobs.labels_among(self, first: JobNumber, end: JobNumber, words: [Int]) -> Labels {
+  require first < end <= @by_job.size
+  decreases end - first
+
+  if end - first == 1 {
+    return Labels.of_job(@rehearsed_by(first), @by_job[first].declared)
   }
 
-  (rehearsers, declarers) = (@rehearsers_of(address), @declarers_of(kind))
-  @sets.union(rehearsers, declarers)
+  middle = (first + end) / 2
+  combine(@labels_among(first, middle, words), @labels_among(middle, end, words), words)
 }
 
-internal spec fn Jobs.has_only_added_sets(self, earlier: Jobs) -> Bool {
-  identical(@numbers, earlier.numbers)
-    and identical(@rehearsed, earlier.rehearsed)
-    and identical(@rehearsers, earlier.rehearsers)
-    and @declarers == earlier.declarers
-    and @sets.extends(earlier.sets)
+// Keeps just what reports need, given the groups and the words as they were loaded.
+internal fn Jobs.into_roster(take self, take groups: List<Group>, words: [Int]) -> Roster {
+  leaders = groups.map(group => Leader {
+    from: group.first,
+    to: group.start,
+    kind: Header.of_word(words[group.first]).kind,
+  })
+
+  var kept = AddressSet.new(), by_job = take @by_job
+  for leader in leaders { kept.add(leader.from) }
+  for edit writes in by_job { writes.rehearsed.retain(address => kept.has(address)) }
+  Roster { numbers: take @numbers, by_job, leaders }
 }
 
-// Keeps just what reports need, once the objects have been put in these groups.
-internal fn Jobs.into_roster(take self, take groups: List<Group>) -> Roster {
-  Roster { numbers: take @numbers, sets: take @sets, groups }
+fn Jobs.rehearsed_by(self, job: JobNumber) -> List<Size> {
+  if job == unnamed_job { in_order(@unnamed_writes.list()) } else { @by_job[job].rehearsed.list() }
 }
 
-fn Jobs.declarers_of(self, kind: KindNumber) -> JobSet { @declarers.get(kind) else no_jobs }
-
-fn Jobs.rehearsers_of(self, address: Size) -> JobSet {
-  if @rehearsed.has(address) { @rehearsers.get(address) else first_job_only } else { no_jobs }
-}
-
-// Returns the set of just this job, which gets the next number if it's new.
-fn Jobs.add_name(edit self, name: Str) -> JobSet {
-  claim has_added_name(@numbers, old @numbers, name) and @sets.extends(old @sets)
-  claim @sets.is_set(result) and result != no_jobs and (@has_names() or result == first_job_only)
-  claim every job: AnyJob { @sets.contains(result, job) == @is_named(job, name) }
-
-  if name.is_empty() { return first_job_only }
-  number: JobNumber = @numbers.get_or_insert(name, @numbers.size + 1)
-  @sets.only(number)
+// Returns this job's number, which is the next one if it's new.
+fn Jobs.add_name(edit self, name: Str) -> JobNumber {
+  if name.is_empty() { return unnamed_job }
+  number: JobNumber = @numbers.get_or_insert(name, @by_job.size)
+  if number == @by_job.size { @by_job.push(Writes {}) }
+  number
 }

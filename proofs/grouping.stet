@@ -66,11 +66,11 @@ spec fn is_grouping(members: [Member], sorts: [Sort], written_start: Int, heap: 
       ))
 }
 
-// True if each member's set has just the jobs that write it. `later` holds those sets.
-spec fn have_writers(members: [Member], heap: Memory, jobs: Jobs, later: Jobs) -> Bool {
-  every member in members {
-    member.from < heap.layout.size and later.sets.is_set(member.writers) and every job: AnyJob {
-      later.sets.contains(member.writers, job) == jobs.writes(job, heap.layout[member.from])
+// True if two members have the same label exactly when the same jobs write them.
+spec fn have_writers(members: [Member], heap: Memory, jobs: Jobs) -> Bool {
+  (every member in members { member.from < heap.layout.size }) and every a in members {
+    every b in members {
+      (a.writers == b.writers) == jobs.have_same_writers(heap.layout[a.from], heap.layout[b.from])
     }
   }
 }
@@ -179,11 +179,10 @@ proof fn plan_groups(
   members: [Member],
   heap: Memory,
   jobs: Jobs,
-  later: Jobs,
 ) {
   require heap.is_sound(), marks_written(sorts, heap, jobs)
   require written_start >= count_before(sorts, :quiet, sorts.size)
-  require is_grouping(members, sorts, written_start, heap), have_writers(members, heap, jobs, later)
+  require is_grouping(members, sorts, written_start, heap), have_writers(members, heap, jobs)
   require if jobs.has_names() { are_members(members, sorts, heap, sorts.size) }
 
   spec moves = planned_moves(sorts, written_start, members, heap.layout.size)
@@ -195,14 +194,6 @@ proof fn plan_groups(
 
   // With no names, every written object has just the unnamed job, so there's nothing more to show.
   if jobs.has_names() {
-    prove every a in members {
-      every b in members {
-        (a.writers == b.writers) == jobs.have_same_writers(heap.layout[a.from], heap.layout[b.from])
-      }
-    } by {
-      sets_differ(later.sets, a.writers, b.writers)
-    }
-
     prove every at, to in moves.to {
       if to is some(new) and new >= written_start {
         member_from(members, at) is some(member)

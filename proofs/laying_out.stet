@@ -2,7 +2,7 @@
 
 part of groups
 
-spec fn is_filled(members: [Member], count: Int, writers: JobSet, offset: Int) -> Bool {
+spec fn is_filled(members: [Member], count: Int, writers: Label, offset: Int) -> Bool {
   any i, member in members {
     i < count and member.writers == writers and member.covers(offset)
   }
@@ -17,7 +17,7 @@ spec fn has_filled(
   members: [Member],
   count: Int,
   groups: [Group],
-  positions: Map<JobSet, Size>,
+  positions: Map<Label, Size>,
 ) -> Bool {
   (every writers, n in positions { n < groups.size and groups[n].writers == writers })
     and (every n, group in groups { positions.get(group.writers) == n })

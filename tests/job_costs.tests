@@ -89,25 +89,34 @@ fn Workload.expect_within_plan(self) {
   (accounts, jobs, writes) = (128 << @accounts, 1 << @jobs, 4 << @writes)
   for_heap = (256 << 10) + 3 * 32 * accounts
   for_names = 6 * jobs * min(writes, accounts) + 160 * min(jobs * writes, accounts) + 600 * jobs
-  expect tasks.isolated(limits: tasks.Limits { memory: for_heap + for_names }, () => {
-    var heap = heap_of_accounts(accounts, page_size: 512)
-    for job in 0..jobs {
-      if @does_declare {
-        heap.declare_writes(heap.kind(if job % 8 == 7 { "account" } else { "table" }), "job {job}")
+
+  // Arranging lists a declared object too, in 24 bytes, and a limit counts a list's spare room.
+  for_declared = if @does_declare { 2 * 24 * accounts } else { 0 }
+  expect tasks.isolated(
+    limits: tasks.Limits { memory: for_heap + for_names + for_declared },
+    () => {
+      var heap = heap_of_accounts(accounts, page_size: 512)
+      for job in 0..jobs {
+        if @does_declare {
+          heap.declare_writes(
+            heap.kind(if job % 8 == 7 { "account" } else { "table" }),
+            "job {job}",
+          )
+        }
+
+        for _ in 0..if @does_repeat { 3 } else { 1 } {
+          var rng = random.new(Int(@seed) + job)
+          heap.rehearse((edit worker) => {
+            for _ in 0..writes {
+              worker.set_number(account(worker, rng.below(accounts)), 0, 1)
+            }
+          }, "job {job}")
+        }
       }
 
-      for _ in 0..if @does_repeat { 3 } else { 1 } {
-        var rng = random.new(Int(@seed) + job)
-        heap.rehearse((edit worker) => {
-          for _ in 0..writes {
-            worker.set_number(account(worker, rng.below(accounts)), 0, 1)
-          }
-        }, "job {job}")
-      }
-    }
-
-    _ = heap.arrange()
-  }) succeeds
+      _ = heap.arrange()
+    },
+  ) succeeds
 }
 
 test "names take a few bytes for each object that a job wrote" (workload: Workload) {
