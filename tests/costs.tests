@@ -2,7 +2,7 @@
 
 import forkheap { Heap, Worker }
 import tasks
-import ./fixtures { account, heap_of_accounts, root }
+import ./fixtures { Bulk, account, bulky_heap, root }
 
 test "thirty workers share a heap's roots" {
   // The heap needs about 4 MiB.
@@ -27,28 +27,6 @@ test "a write to a tiny heap costs little, even on the largest pages" {
     worker.set_number(root(worker, "total"), 0, 1)
     expect worker.pages_copied() == 1
   }) succeeds
-}
-
-// Each way in which a heap can be large.
-type Bulk = objects | fields | written_objects | roots | root_name | kind_name
-
-fn bulky_heap(bulk: Bulk) -> Heap {
-  var heap = heap_of_accounts(if bulk is :objects | :written_objects { 50_000 } else { 1 })
-  kind = heap.kind("filler")
-  match bulk {
-    :objects => {}
-    :fields => heap.set_root("filler", heap.allocate(kind, refs: 100_000, numbers: 100_000))
-    :written_objects => heap.rehearse((edit worker) => {
-      for n in 0..50_000 { worker.set_number(account(worker, n), 0, 1) }
-    })
-    :roots => {
-      for n in 0..30_000 { heap.set_root("filler {n}", heap.allocate(kind)) }
-    }
-    :root_name => heap.set_root("x".repeat(1 << 20), heap.allocate(kind))
-    :kind_name => heap.set_root("filler", heap.allocate(heap.kind("x".repeat(1 << 20))))
-  }
-
-  heap
 }
 
 test "a worker holds no copy of what it shares" {

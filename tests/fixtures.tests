@@ -15,6 +15,28 @@ pub fn heap_of_accounts(count: Size, page_size: PageSize = 64) -> Heap {
   heap
 }
 
+// Each way in which a heap can be large.
+pub type Bulk = objects | fields | written_objects | roots | root_name | kind_name
+
+pub fn bulky_heap(bulk: Bulk, page_size: PageSize = 64) -> Heap {
+  var heap = heap_of_accounts(if bulk is :objects | :written_objects { 50_000 } else { 1 }, page_size)
+  kind = heap.kind("filler")
+  match bulk {
+    :objects => {}
+    :fields => heap.set_root("filler", heap.allocate(kind, refs: 100_000, numbers: 100_000))
+    :written_objects => heap.rehearse((edit worker) => {
+      for n in 0..50_000 { worker.set_number(account(worker, n), 0, 1) }
+    })
+    :roots => {
+      for n in 0..30_000 { heap.set_root("filler {n}", heap.allocate(kind)) }
+    }
+    :root_name => heap.set_root("x".repeat(1 << 20), heap.allocate(kind))
+    :kind_name => heap.set_root("filler", heap.allocate(heap.kind("x".repeat(1 << 20))))
+  }
+
+  heap
+}
+
 pub fn root(worker: Worker, name: Str) -> Ref { worker.root(name) else panic("no such root") }
 
 pub fn follow(worker: Worker, object: Ref, index: Int) -> Ref {

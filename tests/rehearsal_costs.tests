@@ -2,7 +2,7 @@
 
 import forkheap { Heap }
 import tasks
-import ./fixtures { root }
+import ./fixtures { Bulk, account, bulky_heap, root }
 
 test "a thousand rehearsals in an isolated task don't each copy the heap" {
   expect tasks.isolated(limits: tasks.Limits { cpu: :total(1s) }, () => {
@@ -14,6 +14,44 @@ test "a thousand rehearsals in an isolated task don't each copy the heap" {
     heap.set_root("account", heap.allocate(heap.kind("account"), numbers: 1))
     for n in 0..1000 {
       heap.rehearse((edit worker) => worker.set_number(root(worker, "account"), 0, 1), "job {n}")
+    }
+  }) succeeds
+}
+
+// Each thing that can come between two rehearsals, and isn't loading.
+type Interlude = no_call | reading | declaring | refused_loading | failed_job
+
+data OutOfPaper {}
+
+fn pass_time(edit heap: Heap, interlude: Interlude) {
+  accounts = heap.root("accounts") else panic("the fixture sets it")
+  match interlude {
+    :no_call => {}
+    :reading => {
+      first = heap.ref(accounts, 0) else panic("the fixture sets it")
+      expect heap.number(first, 0) == 100 and heap.ref_count(first) == 1 and heap.bytes() > 0
+    }
+    :declaring => heap.declare_writes(heap.kind("account"), "audit")
+    :refused_loading => {
+      expect heap.allocate(heap.kind("account"), refs: -1) fails :bad_field_count(_)
+      expect heap.set_number(accounts, 0, 1) fails :no_such_field(_)
+      expect heap.set_ref(accounts, -1, none) fails :no_such_field(_)
+    }
+    :failed_job => {
+      expect heap.rehearse((edit _worker) => fail OutOfPaper {}) fails OutOfPaper {}
+    }
+  }
+}
+
+test "a run of rehearsals copies no part of the heap more than once" {
+  (bulk, interlude) = (each(Bulk.all), each(Interlude.all))
+
+  // A test counts CPU time in steps. A copy for each rehearsal would add over 300 million.
+  expect tasks.isolated(limits: tasks.Limits { cpu: :total(1s) }, () => {
+    var heap = bulky_heap(bulk, page_size: 4096)
+    for _ in 0..5000 {
+      heap.rehearse((edit worker) => worker.set_number(account(worker, 0), 0, 1), "daily")
+      pass_time(edit heap, interlude)
     }
   }) succeeds
 }
