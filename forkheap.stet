@@ -5,6 +5,7 @@ pub module
 import clock { random_id }
 import ./compactor { Arrangement }
 import ./jobs { Jobs }
+import ./lendable { Lendable, Words, has_empty_stand_in, set_word, word_at }
 import ./memory { Memory, Object, has_added, has_set_root, with_object }
 import ./moves { Moves }
 import ./objects { Header, KindNumber, Stamp, append_object, no_object, word_bytes }
@@ -35,21 +36,23 @@ pub type Kind { heap: u64, number: KindNumber }
 pub unique type Heap {
   pub readonly page_size: PageSize,
   stamp: Stamp,
-  words: List<Int> = [],
+  words: Words = Lendable.of([]),
   layout: ProofOnly<List<Object>> = proof_only([]),
-  roots: Map<Text, Size> = Map(),
-  kind_names: List<Text> = [],
+  roots: Lendable<Map<Text, Size>> = Lendable.of(Map()),
+  kind_names: Lendable<List<Text>> = Lendable.of([]),
   jobs: Jobs = Jobs.new(),
   worker_count: Size = 0,
 }
-  claim @kind_names.size <= max_kinds
+  claim @kind_names.view().size <= max_kinds and has_empty_stand_in(@words)
   claim every pub method { @stamp == old @stamp and @worker_count >= old @worker_count }
   // A call leaves alone whatever it isn't for.
   claim every pub method {
-    @page_size == old @page_size and (old @kind_names).is_prefix_of(@kind_names)
+    @page_size == old @page_size and (old @kind_names).view().is_prefix_of(@kind_names.view())
   }
-  claim every pub method except [set_root] { identical(@roots, old @roots) }
-  claim every pub method except [allocate, set_number, set_ref] { @words == old @words }
+  claim every pub method except [set_root] { identical(@roots.view(), (old @roots).view()) }
+  claim every pub method except [allocate, set_number, set_ref] {
+    @words.view() == (old @words).view()
+  }
   // Only a rehearsal or a declaration makes an object written.
   claim every pub method except [rehearse, declare_writes] { identical(@jobs, old @jobs) }
   // It stays sound, and its Refs stay genuine.
@@ -62,10 +65,10 @@ pub unique type Heap {
     }
   }
 
-spec fn Heap.memory(self) -> Memory { Memory { words: @words, layout: @layout } }
+spec fn Heap.memory(self) -> Memory { Memory { words: @words.view(), layout: @layout } }
 
 spec fn Heap.is_sound(self) -> Bool {
-  @memory().is_sound() and @memory().has_roots(@roots) and @jobs.are_sound(@memory())
+  @memory().is_sound() and @memory().has_roots(@roots.view()) and @jobs.are_sound(@memory())
 }
 
 // False of a Ref that the heap would accept although it has no object there. Only another heap that
@@ -82,7 +85,7 @@ spec fn Heap.accepts(self, object: Ref?) -> Bool {
 
 pub fn Heap.new(page_size: PageSize = 4096) -> Heap uses Random {
   claim result.is_sound() and result.page_size == page_size
-  claim result.words.is_empty()
+  claim result.words.view().is_empty()
 
   // The random owner is only there to tell this heap's references from another heap's.
   Heap { page_size, stamp: Stamp { owner: u64(random_id(Int.max_value())), moves: 0 } }
@@ -90,15 +93,16 @@ pub fn Heap.new(page_size: PageSize = 4096) -> Heap uses Random {
 
 // Returns the kind that has this name, adding it if it's new.
 pub fn Heap.kind(edit self, name: Str) -> Kind fails Problem {
-  claim succeeds == ((old @kind_names).has(name) or old @kind_names.size < max_kinds)
+  claim succeeds
+    == ((old @kind_names).view().has(name) or (old @kind_names).view().size < max_kinds)
   claim if fails { identical(self, old self) }
   claim if succeeds {
-    result.heap == @stamp.owner and @kind_names.get(result.number) == name
+    result.heap == @stamp.owner and @kind_names.view().get(result.number) == name
   }
 
-  known = @kind_names.find_where(each_name => each_name == name)
-  number = KindNumber.of(known else @kind_names.size) else fail :too_many_kinds
-  if known is none { @kind_names.push(name) }
+  known = @kind_names.view().find_where(each_name => each_name == name)
+  number = KindNumber.of(known else @kind_names.view().size) else fail :too_many_kinds
+  if known is none { @kind_names.for_editing().push(name) }
   Kind { heap: @stamp.owner, number }
 }
 
@@ -107,7 +111,10 @@ pub fn Heap.allocate(edit self, kind: Kind, refs: Int = 0, numbers: Int = 0) -> 
   claim succeeds
     == (kind.heap == @stamp.owner and 0 <= refs <= max_fields and 0 <= numbers <= max_fields)
   claim if fails { identical(self, old self) }
-  claim if succeeds { has_added(@words, old @words, result, refs, numbers) }
+  claim if succeeds {
+    has_added(@words.view(), (old @words).view(), result, refs, numbers)
+  }
+
   claim if succeeds {
     @header_of(result) == Header { kind: kind.number, refs, numbers }
   }
@@ -117,7 +124,7 @@ pub fn Heap.allocate(edit self, kind: Kind, refs: Int = 0, numbers: Int = 0) -> 
   if kind.heap != @stamp.owner { fail :foreign_kind }
   header = Header.checked(kind.number, refs, numbers)
   @layout = proof_only(with_object(@layout, header))
-  @ref_to(append_object(edit @words, header))
+  @ref_to(append_object(edit @words.for_editing(), header))
 }
 
 pub fn Heap.ref_count(self, object: Ref) -> Size fails Problem {
@@ -141,38 +148,38 @@ pub fn Heap.number_count(self, object: Ref) -> Size fails Problem {
 pub fn Heap.number(self, object: Ref, index: Int) -> Int fails Problem {
   claim succeeds == (@accepts(object) and 0 <= index < @number_count(object))
   claim if succeeds {
-    result == @words[object.address + 1 + @ref_count(object) + index]
+    result == @words.view()[object.address + 1 + @ref_count(object) + index]
   }
 
-  @words[@address_of_field(object, :number(index))]
+  word_at(@words, @address_of_field(object, :number(index)))
 }
 
 pub fn Heap.set_number(edit self, object: Ref, index: Int, value: Int) fails Problem {
   claim succeeds == (@accepts(object) and 0 <= index < (old self).number_count(object))
   claim if fails { identical(self, old self) }
   claim if succeeds {
-    @words
-      == (old @words).with_item_at(object.address + 1 + (old self).ref_count(object) + index, value)
+    @words.view() == (old @words).view()
+      .with_item_at(object.address + 1 + (old self).ref_count(object) + index, value)
   }
 
   claim if (old self).is_sound() and @is_genuine(object) { @is_sound() }
 
   at = @address_of_field(object, :number(index))
-  @words[at] = value
+  set_word(edit @words, at, value)
 }
 
 // Returns none if the field is empty.
 pub fn Heap.ref(self, object: Ref, index: Int) -> Ref? fails Problem {
   claim succeeds == (@accepts(object) and 0 <= index < @ref_count(object))
   claim if succeeds {
-    (result?.address else no_object) == @words[object.address + 1 + index]
+    (result?.address else no_object) == @words.view()[object.address + 1 + index]
   }
 
   claim if succeeds and @is_sound() and @is_genuine(object) {
     @accepts(result) and @is_genuine(result)
   }
 
-  word = @words[@address_of_field(object, :ref(index))]
+  word = word_at(@words, @address_of_field(object, :ref(index)))
   if word == no_object { none } else { @ref_to(word) }
 }
 
@@ -181,44 +188,49 @@ pub fn Heap.set_ref(edit self, object: Ref, index: Int, target: Ref?) fails Prob
     == (@accepts(object) and 0 <= index < (old self).ref_count(object) and @accepts(target))
   claim if fails { identical(self, old self) }
   claim if succeeds {
-    @words == (old @words).with_item_at(object.address + 1 + index, target?.address else no_object)
+    @words.view() == (old @words).view()
+      .with_item_at(object.address + 1 + index, target?.address else no_object)
   }
 
   claim if (old self).is_sound() and @is_genuine(object) and @is_genuine(target) { @is_sound() }
 
   at = @address_of_field(object, :ref(index))
-  @words[at] = if target is some(ref) { ref.address_under(@stamp) } else { no_object }
+  word = if target is some(ref) { ref.address_under(@stamp) } else { no_object }
+  set_word(edit @words, at, word)
 }
 
 pub fn Heap.root(self, name: Str) -> Ref? {
-  claim result?.address == @roots.get(name)
+  claim result?.address == @roots.view().get(name)
   claim if @is_sound() { @accepts(result) and @is_genuine(result) }
 
-  @ref_to(try @roots.get(name))
+  @ref_to(try @roots.view().get(name))
 }
 
 // Names an object, so that it's kept and workers can find it. Passing none removes the root.
 pub fn Heap.set_root(edit self, name: Str, target: Ref?) fails Problem {
   claim succeeds == @accepts(target)
-  claim if succeeds { has_set_root(@roots, old @roots, name, target) }
+  claim if succeeds {
+    has_set_root(@roots.view(), (old @roots).view(), name, target)
+  }
+
   claim if fails { identical(self, old self) }
   claim if (old self).is_sound() and @is_genuine(target) { @is_sound() }
 
   if target is some(ref) {
-    @roots[name] = ref.address_under(@stamp)
+    @roots.for_editing()[name] = ref.address_under(@stamp)
   } else {
-    _ = @roots.swap_remove(name)
+    _ = @roots.for_editing().swap_remove(name)
   }
 }
 
 // The size of all that's been allocated, including garbage.
-pub fn Heap.bytes(self) -> Int { @words.size * word_bytes }
+pub fn Heap.bytes(self) -> Int { @words.view().size * word_bytes }
 
 // Runs a job in a throwaway worker, to learn which objects it writes. The heap's contents stay as
 // they were. Rehearsals with the same `job_name` add up, even those that fail, and those with no
 // name together count as one job.
 pub fn Heap.rehearse<E>(edit self, job: fn(edit Worker) fails E, job_name: Str = "") fails E {
-  claim @memory() == (old self).memory() and identical(@roots, old @roots)
+  claim @memory() == (old self).memory() and identical(@roots.view(), (old @roots).view())
 
   // It adds what its worker noted to this job's objects and no other's, even if the job fails.
   claim any Worker.end_rehearsal returned noted {
@@ -237,21 +249,18 @@ pub fn Heap.rehearse<E>(edit self, job: fn(edit Worker) fails E, job_name: Str =
   } except [job]
 
   claim before Worker.start_rehearsal(member) {
-    every name: Text { member.root(name)?.address == (old @roots).get(name) }
+    every name: Text { member.root(name)?.address == (old @roots).view().get(name) }
   } except [job]
 
-  // The worker is lent the heap's own memory, which is taken back without a copy once it's gone.
-  (words, roots) = (Frozen.of(@words.take()), Frozen.of(replace(edit @roots, Map())))
   @worker_count += 1
 
   // Whatever it writes is written in rehearsal, so its own report calls no object quiet.
-  var stand_in = Worker.new(@image(words, roots, @stamp, written_start: 0), @worker_count)
+  image = @lend(@stamp, written_start: 0)
+  var stand_in = Worker.new(image, @worker_count)
   stand_in.start_rehearsal()
   var failure: E? = none
   job(edit stand_in) catch e { failure = e }
   @jobs.add_rehearsal(job_name, stand_in.end_rehearsal(@stamp))
-  @words = words.into_owned()
-  @roots = roots.into_owned()
   if take failure is some(e) { fail e }
 }
 
@@ -277,14 +286,14 @@ pub fn Heap.arrange(take self) -> Snapshot {
   claim result.worker_count == old @worker_count
 
   claim word_bytes << result.image.shift == old @page_size
-  claim result.image.kind_names.value == old @kind_names
+  claim result.image.kind_names.value == (old @kind_names).view()
 
   // All that the roots reach is kept as it was, no written object shares a page with a quiet one,
   // and those with the same writers lie side by side.
   claim if (old self).is_sound() {
     result.image.is_sound() and any moves: Moves {
       moves.turns((old self).memory(), result.image.memory())
-        and moves.carries(old @roots, result.image.roots.value)
+        and moves.carries((old @roots).view(), result.image.roots.value)
         and moves.separates(
           (old self).memory(),
           old @jobs,
@@ -296,39 +305,38 @@ pub fn Heap.arrange(take self) -> Snapshot {
   }
 
   jobs = replace(edit @jobs, Jobs.new())
-  Arrangement { written_start, roster } =
-    compactor.compact(edit @words, edit @roots, jobs, page_shift(@page_size), edit @layout)
-  (words, roots) = (Frozen.of(@words.take()), Frozen.of(replace(edit @roots, Map())))
+  Arrangement { written_start, roster } = compactor.compact(
+    edit @words.for_editing(),
+    edit @roots.for_editing(),
+    jobs,
+    page_shift(@page_size),
+    edit @layout,
+  )
   stamp = Stamp { ..@stamp, moves: @stamp.moves + 1 }
-  image = @image(words, roots, stamp, written_start)
+  image = @lend(stamp, written_start)
   Snapshot { image, roster: Frozen.of(roster), worker_count: @worker_count }
 }
 
-fn Heap.image(
-  self,
-  take words: Frozen<List<Int>>,
-  take roots: Frozen<Map<Text, Size>>,
-  stamp: Stamp,
-  written_start: Size,
-) -> Image {
+// Workers share the heap's own memory, and not a copy of it.
+fn Heap.lend(edit self, stamp: Stamp, written_start: Size) -> Image {
   Image {
-    words,
+    words: @words.lend([]),
     layout: @layout,
     shift: page_shift(@page_size),
     stamp,
-    roots,
+    roots: @roots.lend(Map()),
     written_start,
-    kind_names: Frozen.of(@kind_names),
+    kind_names: @kind_names.lend([]),
   }
 }
 
 fn Heap.ref_to(self, address: Size) -> Ref { Ref { address, stamp: @stamp } }
 
 fn Heap.header_of(self, object: Ref) -> Header fails Problem {
-  Header.of_word(@words[object.address_under(@stamp)])
+  Header.of_word(word_at(@words, object.address_under(@stamp)))
 }
 
-inline fn Heap.address_of_field(self, object: Ref, field: Field) -> Size fails Problem {
+inline fn Heap.address_of_field(self, object: Ref, field: Field) -> Int fails Problem {
   // It's never a header, or a word of some other object.
   claim if succeeds and @is_sound() and @is_genuine(object) {
     result != object.address and @layout[result].start == object.address

@@ -19,7 +19,8 @@ pub fn heap_of_accounts(count: Size, page_size: PageSize = 64) -> Heap {
 pub type Bulk = objects | fields | written_objects | roots | root_name | kind_name
 
 pub fn bulky_heap(bulk: Bulk, page_size: PageSize = 64) -> Heap {
-  var heap = heap_of_accounts(if bulk is :objects | :written_objects { 50_000 } else { 1 }, page_size)
+  var heap =
+    heap_of_accounts(if bulk is :objects | :written_objects { 50_000 } else { 1 }, page_size)
   kind = heap.kind("filler")
   match bulk {
     :objects => {}

@@ -1,5 +1,5 @@
-import forkheap { PageSpan, Ref, Worker }
-import ./fixtures { account, heap_of_accounts }
+import forkheap { Heap, PageSpan, Ref, Worker }
+import ./fixtures { account, heap_of_accounts, root }
 
 fn pay_every_fifth_account(edit worker: Worker) {
   for n in 0..40 by 5 { worker.set_number(account(worker, n), 0, 0) }
@@ -84,4 +84,33 @@ test "a written object that becomes garbage takes no page" {
   heap.rehearse((edit worker) => worker.set_number(account(worker, 0), 0, 1))
   heap.set_ref(heap.root("accounts") else panic("the fixture sets it"), 0, none)
   expect heap.arrange().bytes() == 16
+}
+
+test "a rehearsal sees what's been loaded since the last one, and nothing that one did" {
+  var heap = Heap.new(page_size: 64)
+  a = heap.allocate(heap.kind("account"), numbers: 1)
+  heap.set_number(a, 0, 10)
+  heap.set_root("a", a)
+  heap.rehearse((edit worker) => {
+    worker.set_number(a, 0, 11)
+    worker.set_root("note", a)
+  }, "east")
+
+  heap.rehearse((edit worker) => {
+    expect worker.number(a, 0) == 10 and worker.root("note") is none and worker.pages_copied() == 0
+  }, "west")
+
+  heap.set_number(a, 0, 12)
+  heap.set_root("b", heap.allocate(heap.kind("table"), numbers: 100))
+  heap.rehearse((edit worker) => {
+    expect worker.number(a, 0) == 12
+    worker.set_number(root(worker, "b"), 99, 1)
+    expect worker.report().pages == 13 and worker.report().writes[0].kind == "table"
+  }, "west")
+
+  var snapshot = heap.arrange()
+  var worker = snapshot.fork_for("east")
+  worker.set_number(root(worker, "b"), 99, 1)
+  expect snapshot.bytes() == 824 and worker.pages_copied() == 1
+  expect worker.report().writes[0].in_rehearsal() == :other_job
 }

@@ -1,0 +1,66 @@
+// A part of the heap, which is edited while loading and frozen for a rehearsal's worker to share.
+//
+// In an isolated task, both freezing a value and taking it back copy it. So it stays frozen from
+// one rehearsal to the next, until it's next edited.
+
+import hint
+
+// While the value is lent, `own` is an empty stand-in.
+internal type Lendable<T: Copy + Owned> { own: T, lent: Frozen<T>? = none }
+
+internal fn Lendable.of(take value: T) -> Lendable<T> { Lendable { own: value } }
+
+internal inline fn Lendable.view(self) -> read T {
+  if @lent is some(frozen) { frozen.value } else { @own }
+}
+
+internal fn Lendable.lend(edit self, take empty: T) -> Frozen<T> {
+  claim identical(result.value, (old self).view()) and identical(@view(), (old self).view())
+
+  if @lent is some(frozen) { return frozen }
+  frozen = Frozen.of(replace(edit @own, empty))
+  @lent = frozen
+  frozen
+}
+
+internal inline fn Lendable.for_editing(edit self) -> edit T {
+  if @lent is not none { @take_back() }
+  @own
+}
+
+fn Lendable.take_back(edit self) {
+  hint.no_inline()  // Every write while loading would otherwise carry this code.
+  if @lent.take() is some(frozen) { @own = frozen.into_owned() }
+}
+
+// Loading mostly reads and writes single words. Since the stand-in is empty, the test of a word's
+// index also shows that the list isn't lent, and a second test made loading a fifth slower.
+internal type Words = Lendable<List<Int>>
+
+internal spec fn has_empty_stand_in(words: Words) -> Bool {
+  words.lent is none or words.own.is_empty()
+}
+
+internal inline fn word_at(words: Words, at: Int) -> Int {
+  proved require has_empty_stand_in(words)
+  claim result == words.view()[at]
+
+  if 0 <= at < words.own.size {
+    words.own[at]
+  } else {
+    hint.cold_path()
+    words.view()[at]
+  }
+}
+
+internal inline fn set_word(edit words: Words, at: Int, word: Int) {
+  proved require has_empty_stand_in(words)
+  claim words.view() == (old words).view().with_item_at(at, word)
+
+  if 0 <= at < words.own.size {
+    words.own[at] = word
+  } else {
+    hint.cold_path()
+    words.for_editing()[at] = word
+  }
+}
