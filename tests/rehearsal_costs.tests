@@ -55,3 +55,20 @@ test "a run of rehearsals copies no part of the heap more than once" {
     }
   }) succeeds
 }
+
+test "many tiny rehearsals fit in the same time on a small heap and a large one" {
+  (numbers, has_names) = (each(512, 1 << 19), each(false, true))
+
+  expect tasks.isolated(limits: tasks.Limits { cpu: :total(500ms) }, () => {
+    var heap = Heap.new()
+    for n in 0..16 {
+      heap.set_root("table {n}", heap.allocate(heap.kind("table"), numbers: numbers))
+    }
+
+    heap.set_root("account", heap.allocate(heap.kind("account"), numbers: 1))
+    for n in 0..50_000 {
+      job_name = if has_names { "job {n}" } else { "" }
+      heap.rehearse((edit worker) => worker.set_number(root(worker, "account"), 0, 1), job_name)
+    }
+  }) succeeds
+}
