@@ -1,6 +1,6 @@
 // A rehearsal that follows another should take time by what its job does, whatever the heap's size.
 
-import forkheap { Heap }
+import forkheap { Heap, Worker }
 import tasks
 import ./fixtures { Bulk, account, bulky_heap, root }
 
@@ -69,6 +69,35 @@ test "many tiny rehearsals fit in the same time on a small heap and a large one"
     for n in 0..50_000 {
       job_name = if has_names { "job {n}" } else { "" }
       heap.rehearse((edit worker) => worker.set_number(root(worker, "account"), 0, 1), job_name)
+    }
+  }) succeeds
+}
+
+// Each sort of thing that a job can do.
+type Action = reading | writing | changing_roots | collecting | starting_over | reporting
+
+fn act(edit worker: Worker, action: Action) {
+  last = root(worker, "last")
+  if action is not :reading { worker.set_ref(last, 0, worker.allocate()) }
+  match action {
+    :reading => expect worker.number(last, 0) == 0
+    :writing => worker.set_number(last, 0, 1)
+    :changing_roots => worker.set_root("table", none)
+    :collecting => worker.collect()
+    :starting_over => worker.start_over()
+    :reporting => expect worker.report().pages_shared == 1 << 20
+  }
+}
+
+test "nothing that a job does takes time by the number of pages, or by an object's address" {
+  (action, job_name) = (each(Action.all), each("", "daily"))
+
+  expect tasks.isolated(limits: tasks.Limits { cpu: :total(300ms) }, () => {
+    var heap = Heap.new(page_size: 64)
+    heap.set_root("table", heap.allocate(heap.kind("table"), numbers: 1 << 23))
+    heap.set_root("last", heap.allocate(heap.kind("account"), refs: 1, numbers: 1))
+    for _ in 0..20_000 {
+      heap.rehearse((edit worker) => act(edit worker, action), job_name)
     }
   }) succeeds
 }
