@@ -5,9 +5,13 @@ import bitset { BitSet }
 
 internal const chunk_size = 1 << 15
 
-// Chunk n counts its addresses from n * chunk_size.
-internal type AddressSet { internal readonly chunks: List<BitSet> = [] }
-  claim every chunk in @chunks {
+// Chunk n counts its addresses from n * chunk_size. Only those in use are here.
+internal type AddressSet {
+  internal readonly chunks: Map<Size, BitSet> = Map(),
+  // The position of the chunk that was last added to. The next address is usually in it too.
+  latest: Size = 0,
+}
+  claim every _, chunk in @chunks {
     every offset: Int { offset < chunk_size or not chunk.has(offset) }
   }
 
@@ -19,24 +23,30 @@ internal fn AddressSet.new() -> AddressSet {
 
 internal fn AddressSet.has(self, address: Int) -> Bool {
   address >= 0
-    and address / chunk_size < @chunks.size
-    and @chunks[address / chunk_size].has(address % chunk_size)
+    and @chunks.get(address / chunk_size) is some(chunk)
+    and chunk.has(address % chunk_size)
 }
 
-internal inline fn AddressSet.add(edit self, address: Size) {
+// Returns true if the address is new.
+internal fn AddressSet.add(edit self, address: Size) -> ignorable Bool {
+  claim result == not (old self).has(address)
   claim every at: Int { @has(at) == ((old self).has(at) or at == address) }
 
-  if address / chunk_size >= @chunks.size { @grow_to(address / chunk_size + 1) }
-  @chunks[address / chunk_size].add(address % chunk_size)
+  n = address / chunk_size
+  if @latest >= @chunks.size or @chunks.key_at(@latest) != n {
+    @latest = @chunks.position_or_insert(n, BitSet.new())
+  }
+
+  @chunks.value_at(@latest).add(address % chunk_size)
 }
 
 internal fn AddressSet.add_all(edit self, other: AddressSet) {
   claim every at: Int { @has(at) == ((old self).has(at) or other.has(at)) }
 
-  @grow_to(other.chunks.size)
-  for n, chunk in other.chunks { @chunks[n].add_all(chunk) }
+  for n, chunk in other.chunks { @chunks.get_or_insert(n, BitSet.new()).add_all(chunk) }
 }
 
+// The addresses are in no particular order.
 internal fn AddressSet.list(self) -> List<Size> {
   var addresses = List<Size>()
   for n, chunk in @chunks {
@@ -44,10 +54,4 @@ internal fn AddressSet.list(self) -> List<Size> {
   }
 
   addresses
-}
-
-fn AddressSet.grow_to(edit self, count: Size) {
-  claim @chunks.size >= count and every at: Int { @has(at) == (old self).has(at) }
-
-  while @chunks.size < count { @chunks.push(BitSet.new()) }
 }

@@ -8,6 +8,7 @@ test "a set of addresses agrees with a list" (first: List<u8>, second: List<u8>)
   set.add_all(other)
 
   added = (first + second).map(choice => near_edge(choice))
+  expect set.list().sorted() == Set.of(added).keys().sorted()
   for choice in 0..256 {
     address = near_edge(u8(choice))
     expect set.has(address) == added.has(address)

@@ -249,18 +249,18 @@ fn mark_written(
     invariant if is_sound {
       every at, sort in sorts_of(blocks) {
         start = start_of(layout, at)
-        sort == with_write(sorts[at], written.has(start) and start / chunk_size < n)
+        sort == with_write(sorts[at], written.has(start) and not _rest.has(start / chunk_size))
       }
     }
 
+    spec so_far = sorts_of(blocks)
     for offset in chunk.iter() {
       invariant if is_sound { marks_whole_objects(sorts_of(blocks), heap) }
       invariant if is_sound {
         every at, sort in sorts_of(blocks) {
           start = start_of(layout, at)
-          is_done = start / chunk_size < n
-            or (start / chunk_size == n and not _rest.has(start % chunk_size))
-          sort == with_write(sorts[at], written.has(start) and is_done)
+          is_done = start / chunk_size == n and not _rest.has(start % chunk_size)
+          sort == with_write(so_far[at], written.has(start) and is_done)
         }
       }
 

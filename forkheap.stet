@@ -9,7 +9,7 @@ import ./lendable { Lendable, Words, has_empty_stand_in, set_word, word_at }
 import ./memory { Memory, Object, has_added, has_set_root, with_object }
 import ./moves { Moves }
 import ./objects { Header, KindNumber, Stamp, append_object, no_object, word_bytes }
-import ./pages { page_shift }
+import ./pages { BlankTable, page_shift }
 import ./report { has_page }
 import ./roster { Job, Roster }
 import ./worker { Image }
@@ -42,6 +42,7 @@ pub unique type Heap {
   kind_names: Lendable<List<Text>> = Lendable.of([]),
   jobs: Jobs = Jobs.new(),
   worker_count: Size = 0,
+  spare_table: BlankTable? = none,
 }
   claim @kind_names.view().size <= max_kinds and has_empty_stand_in(@words)
   claim every pub method { @stamp == old @stamp and @worker_count >= old @worker_count }
@@ -233,7 +234,7 @@ pub fn Heap.rehearse<E>(edit self, job: fn(edit Worker) fails E, job_name: Str =
   claim @memory() == (old self).memory() and identical(@roots.view(), (old @roots).view())
 
   // It adds what its worker noted to this job's objects and no other's, even if the job fails.
-  claim any Worker.end_rehearsal returned noted {
+  claim any Worker.end_rehearsal returned (noted, _) {
     @jobs.has_added_rehearsal(old @jobs, job_name, noted)
       and if (old self).is_sound() and @memory().has_starts(noted) { @is_sound() }
   }
@@ -256,11 +257,13 @@ pub fn Heap.rehearse<E>(edit self, job: fn(edit Worker) fails E, job_name: Str =
 
   // Whatever it writes is written in rehearsal, so its own report calls no object quiet.
   image = @lend(@stamp, written_start: 0)
-  var stand_in = Worker.new(image, @worker_count)
+  var stand_in = Worker.new(image, @worker_count, spare: @spare_table.take())
   stand_in.start_rehearsal()
   var failure: E? = none
   job(edit stand_in) catch e { failure = e }
-  @jobs.add_rehearsal(job_name, stand_in.end_rehearsal(@stamp))
+  (written, blank) = stand_in.end_rehearsal(@stamp)
+  @jobs.add_rehearsal(job_name, written)
+  @spare_table = blank
   if take failure is some(e) { fail e }
 }
 
@@ -304,6 +307,7 @@ pub fn Heap.arrange(take self) -> Snapshot {
     }
   }
 
+  @spare_table = none  // It would add to the peak in memory.
   jobs = replace(edit @jobs, Jobs.new())
   Arrangement { written_start, roster } = compactor.compact(
     edit @words.for_editing(),

@@ -20,6 +20,11 @@ internal fn page_shift(size: PageSize) -> PageShift {
 // The write that made a worker copy a page, as the addresses of the object and of its field.
 internal data Fault { object: Size, address: Size }
 
+// A page table in which every page is shared. Making one takes time by the heap's size, so each
+// rehearsal leaves its own for the next.
+internal type BlankTable { numbers: List<u32> }
+  claim every number in @numbers { number == 0 }
+
 internal type Pages {
   // The memory that all the workers share. It's frozen, so none of them can change it.
   internal readonly shared: Frozen<List<Int>>,
@@ -86,14 +91,27 @@ internal spec fn Pages.has_noted(self, earlier: Pages, object: Int) -> Bool {
     and every at: Int { after.has(at) == (before.has(at) or at == object) }
 }
 
-internal fn Pages.new(take shared: Frozen<List<Int>>, shift: PageShift) -> Pages {
+internal fn Pages.new(
+  take shared: Frozen<List<Int>>,
+  shift: PageShift,
+  take spare: BlankTable? = none,
+) -> Pages {
   claim result.faults.is_empty() and result.written_objects is none
   claim identical(result.shared, old shared) and result.shift == shift
   claim every at in 0..result.shared.size { not result.has_private_ref(at) }
   claim every at in 0..result.shared.size { result.read(at) == (old shared)[at] }
 
-  table = List.filled(shared.size.ceil_div(1 << shift), u32(0))
-  Pages { shared, shift, table }
+  count = shared.size.ceil_div(1 << shift)
+  if take spare is some(blank) and blank.numbers.size == count {
+    return Pages { shared, shift, table: take blank.numbers }
+  }
+
+  Pages { shared, shift, table: List.filled(count, u32(0)) }
+}
+
+internal fn Pages.into_blank_table(take self) -> BlankTable {
+  @drop_copies()
+  BlankTable { numbers: take @table }
 }
 
 internal fn Pages.count(self) -> Size { @table.size }

@@ -9,7 +9,7 @@ import ./moves { Moves, moving_keeps_sound }
 import ./objects {
   Field, Header, Problem, Ref, Stamp, append_object, max_fields, no_object, word_bytes,
 }
-import ./pages { Fault, PageShift, Pages }
+import ./pages { BlankTable, Fault, PageShift, Pages }
 import ./report { CopyingWrite, Report, has_page }
 import ./roots { Roots }
 import ./roster { Job }
@@ -164,14 +164,19 @@ internal spec fn Worker.starts_from(self, image: Image) -> Bool {
 }
 
 // Each worker of one heap needs a different number.
-internal fn Worker.new(image: Image, number: Size, take job: Job? = none) -> Worker {
+internal fn Worker.new(
+  image: Image,
+  number: Size,
+  take job: Job? = none,
+  take spare: BlankTable? = none,
+) -> Worker {
   require number > 0
   claim result.shared_stamp == image.stamp
   claim result.private_stamp.owner == image.stamp.owner + number
   claim result.starts_from(image) and identical(result.job, old job)
 
   Worker {
-    pages: Pages.new(image.words, image.shift),
+    pages: Pages.new(image.words, image.shift, spare),
     shared_stamp: image.stamp,
     layout: image.layout,
     private_stamp: Stamp { owner: image.stamp.owner + u64(number), moves: 0 },
@@ -190,12 +195,14 @@ internal fn Worker.start_rehearsal(edit self) {
   @pages.written_objects = AddressSet.new()
 }
 
-// Returns the addresses of those objects.
-internal fn Worker.end_rehearsal(take self, heap: Stamp) -> AddressSet {
-  claim old @pages.written_objects is some(noted) and identical(result, noted)
+// Returns the addresses of those objects, and a page table for the next rehearsal.
+internal fn Worker.end_rehearsal(take self, heap: Stamp) -> (AddressSet, BlankTable) {
+  claim old @pages.written_objects is some(noted) and identical(result.0, noted)
 
   if @shared_stamp != heap { panic("a rehearsal's job must not replace its worker") }
-  @pages.written_objects.take() else panic("only a rehearsal's worker has its heap's stamp")
+  written =
+    @pages.written_objects.take() else panic("only a rehearsal's worker has its heap's stamp")
+  (written, (take @pages).into_blank_table())
 }
 
 // Adds a private object with this many references, all empty, and this many numbers, all 0.
