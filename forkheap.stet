@@ -5,7 +5,7 @@ pub module
 import clock { random_id }
 import ./compactor { Arrangement }
 import ./jobs { Jobs }
-import ./lendable { Lendable, Words, has_empty_stand_in, set_word, word_at }
+import ./lendable { Lendable, Words, has_empty_stand_in, read_words, set_word }
 import ./memory { Memory, Object, has_added, has_set_root, with_object }
 import ./moves { Moves }
 import ./objects { Header, KindNumber, Stamp, append_object, no_object, word_bytes }
@@ -152,7 +152,7 @@ pub fn Heap.number(self, object: Ref, index: Int) -> Int fails Problem {
     result == @words.view()[object.address + 1 + @ref_count(object) + index]
   }
 
-  word_at(@words, @address_of_field(object, :number(index)))
+  @read_field(object, :number(index))
 }
 
 pub fn Heap.set_number(edit self, object: Ref, index: Int, value: Int) fails Problem {
@@ -180,7 +180,7 @@ pub fn Heap.ref(self, object: Ref, index: Int) -> Ref? fails Problem {
     @accepts(result) and @is_genuine(result)
   }
 
-  word = word_at(@words, @address_of_field(object, :ref(index)))
+  word = @read_field(object, :ref(index))
   if word == no_object { none } else { @ref_to(word) }
 }
 
@@ -337,7 +337,8 @@ fn Heap.lend(edit self, stamp: Stamp, written_start: Size) -> Image {
 fn Heap.ref_to(self, address: Size) -> Ref { Ref { address, stamp: @stamp } }
 
 fn Heap.header_of(self, object: Ref) -> Header fails Problem {
-  Header.of_word(word_at(@words, object.address_under(@stamp)))
+  at = object.address_under(@stamp)
+  Header.of_word(read_words(@words, at, words => words[at]))
 }
 
 inline fn Heap.address_of_field(self, object: Ref, field: Field) -> Int fails Problem {
@@ -346,8 +347,17 @@ inline fn Heap.address_of_field(self, object: Ref, field: Field) -> Int fails Pr
     result != object.address and @layout[result].start == object.address
   }
 
-  offset = @header_of(object).offset_of(field)
-  object.address + offset
+  at = object.address_under(@stamp)
+  read_words(@words, at, words => find_field(words, at, field))
+}
+
+inline fn Heap.read_field(self, object: Ref, field: Field) -> Int fails Problem {
+  at = object.address_under(@stamp)
+  read_words(@words, at, words => words[find_field(words, at, field)])
+}
+
+inline fn find_field(words: [Int], object: Size, field: Field) -> Int fails Problem {
+  object + Header.of_word(words[object]).offset_of(field)
 }
 
 // An arranged heap, which never changes. Its memory lasts until it and all its workers are dropped.

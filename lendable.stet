@@ -41,15 +41,19 @@ internal spec fn has_empty_stand_in(words: Words) -> Bool {
   words.lent is none or words.own.is_empty()
 }
 
-internal inline fn word_at(words: Words, at: Int) -> Int {
+// Passes all of the words to `reader`, given the index of any one of them.
+internal inline fn read_words<R: Owned, E>(
+  words: Words,
+  at: Size,
+  reader: fn([Int]) -> R fails E,
+) -> R fails E {
   proved require has_empty_stand_in(words)
-  claim result == words.view()[at]
 
-  if 0 <= at < words.own.size {
-    words.own[at]
+  if at < words.own.size {
+    reader(words.own)
   } else {
     hint.cold_path()
-    words.view()[at]
+    reader(words.view())
   }
 }
 
