@@ -253,6 +253,15 @@ pub fn Heap.rehearse<E>(edit self, job: fn(edit Worker) fails E, job_name: Str =
     every name: Text { member.root(name)?.address == (old @roots).view().get(name) }
   } except [job]
 
+  // Refs from loading mean the same objects in it.
+  claim before Worker.start_rehearsal(member) {
+    every ref: Ref {
+      if (old self).accepts(ref) and (old self).is_genuine(ref) {
+        member.accepts(ref) and member.is_genuine(ref)
+      }
+    }
+  } except [job]
+
   @worker_count += 1
 
   // Whatever it writes is written in rehearsal, so its own report calls no object quiet.

@@ -118,7 +118,7 @@ internal spec fn Worker.is_sound(self) -> Bool {
 
 // False of a Ref that the worker could come to accept although it didn't hand it out for an object.
 // Only another heap whose random owner is very near this one's could make one.
-spec fn Worker.is_genuine(self, object: Ref?) -> Bool {
+internal spec fn Worker.is_genuine(self, object: Ref?) -> Bool {
   ref = object else return true
   if @accepts(ref) {
     @memory().is_start(ref.address)
@@ -126,6 +126,25 @@ spec fn Worker.is_genuine(self, object: Ref?) -> Bool {
   } else {
     ref.stamp.owner != @private_stamp.owner or ref.stamp.moves < @private_stamp.moves
   }
+}
+
+// Two Refs that a worker accepts are equal exactly when they mean the same object, and one that it
+// refuses equals none that it accepts.
+internal proof fn refs_compare_by_object(worker: Worker, a: Ref, b: Ref) {
+  require worker.accepts(a)
+  claim worker.accepts(b) or a != b
+  claim if worker.accepts(b) and worker.is_genuine(a) and worker.is_genuine(b) {
+    (a == b) == (worker.layout[a.address] == worker.layout[b.address])
+  }
+}
+
+// A Ref to a shared object means that object in each of a snapshot's workers, whatever they've
+// done.
+internal proof fn shared_refs_serve_all(worker: Worker, other: Worker, ref: Ref) {
+  require worker.is_sound(), other.is_sound(), identical(worker.origin, other.origin)
+  require worker.accepts(ref), worker.is_genuine(ref), ref.address < worker.pages.shared.size
+  claim other.accepts(ref) and other.is_genuine(ref)
+  claim other.layout[ref.address] == worker.layout[ref.address]
 }
 
 // True if it's sound, its shared objects are where they were, and its Refs are still genuine.

@@ -171,7 +171,9 @@ fn Pair.compare(edit self) {
     for n, target in object.refs { pending.push((target, @worker.ref(ref, n))) }
   }
 
-  expect Set.of(@refs.values()).size == @refs.size
+  // Each object had just one Ref above. No two have the same, and none has one that's refused.
+  accepted = Set.of(@refs.values())
+  expect accepted.size == @refs.size and not @bad_refs.any(((ref, _)) => accepted.has(ref))
 }
 
 fn new_pair(take worker: Worker, model: Model, bad_refs: [(Ref, Problem)]) -> Pair {
