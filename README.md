@@ -125,6 +125,46 @@ A heap can have 2,048 kinds, and an object 67,108,863 references and as many num
 only port is `Random`, which `Heap.new` uses to tell one heap's Refs from another's. Heaps that are
 given the same fake randomness may confuse their Refs.
 
+## Comparing Refs
+**Two Refs that a worker accepts are equal exactly when they mean the same object, and a Ref that it
+refuses equals none that it accepts.** Comparing never fails with a `Problem`, so a map whose keys have
+gone stale just finds nothing.
+
+**Careful: Refs from loading still work in a rehearsal, but not in a cloned worker.** A map that you fill
+while loading will pass its rehearsal, and then find nothing in the workers.
+
+To serve all of a snapshot's workers, build the map after arranging, from any one of them. They have the
+same Refs to shared objects, and those last through `collect` and `start_over`. A private object's Ref
+is one worker's own, and lasts through neither.
+
+```stet
+import scope/forkheap { Heap, Ref, Worker }
+
+const names: List<Text> = ["Ada", "Grace"]
+
+fn find_owners(worker: Worker) -> Map<Ref, Text> {
+  Map.of(names, name => (worker.root(name) else panic("main sets this root"), name))
+}
+
+fn owner_of_largest(worker: Worker, owners: Map<Ref, Text>) -> Text {
+  owners[worker.root("largest") else panic("main sets this root")]
+}
+
+fn main() {
+  var heap = Heap.new()
+  for name in names { heap.set_root(name, heap.allocate(heap.kind("account"), numbers: 1)) }
+  heap.set_root("largest", heap.root("Grace"))
+
+  // A rehearsal needs a map of its own, since arranging moves the accounts.
+  heap.rehearse((edit worker) => Console.print(owner_of_largest(worker, find_owners(worker))))
+
+  var snapshot = heap.arrange()
+  workers = List.filled_by(30, _ => snapshot.fork())
+  owners = find_owners(workers[0])
+  for worker in workers { Console.print(owner_of_largest(worker, owners)) }  // Each prints Grace.
+}
+```
+
 ## Speed
 `stet build bench/main.stet -o tmp/bench && tmp/bench 4096` runs the demo's job on 4 GiB. On four cores:
 

@@ -33,8 +33,8 @@ pub type Problem =
 Problem is Shown {
   fn text(self) -> Text {
     match self {
-      :stale_ref =>
-        "the object may have moved since this reference was made; get it again from a root"
+      :stale_ref => "the object may have moved or been freed since this reference was made; "
+        + "if it was kept, get it again from a root"
       :foreign_ref => "the reference belongs to another worker or another heap"
       :foreign_kind => "the kind belongs to another heap"
       :foreign_worker => "the worker wasn't cloned from this snapshot"
