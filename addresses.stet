@@ -43,14 +43,35 @@ internal fn AddressSet.add(edit self, address: Size) -> ignorable Bool {
 internal fn AddressSet.add_all(edit self, other: AddressSet) {
   claim every at: Int { @has(at) == ((old self).has(at) or other.has(at)) }
 
-  for n, chunk in other.chunks { @chunks.get_or_insert(n, BitSet.new()).add_all(chunk) }
+  for n, chunk in other.chunks {
+    invariant every at: Int {
+      @has(at) == ((old self).has(at) or (other.has(at) and not _rest.has(at / chunk_size)))
+    }
+
+    @chunks.get_or_insert(n, BitSet.new()).add_all(chunk)
+  }
 }
 
 // The addresses are in no particular order.
 internal fn AddressSet.list(self) -> List<Size> {
+  claim every at: Size { result.has(at) == @has(at) }
+
   var addresses = List<Size>()
   for n, chunk in @chunks {
-    for offset in chunk.iter() { addresses.push(n * chunk_size + offset) }
+    invariant every at: Size {
+      addresses.has(at) == (@has(at) and not _rest.has(at / chunk_size))
+    }
+
+    spec so_far = addresses
+    for offset in chunk.iter() {
+      invariant every at: Size {
+        addresses.has(at)
+          == (so_far.has(at)
+            or (@has(at) and at / chunk_size == n and not _rest.has(at % chunk_size)))
+      }
+
+      addresses.push(n * chunk_size + offset)
+    }
   }
 
   addresses

@@ -11,7 +11,7 @@ part proofs/grouping, proofs/marking, proofs/moving, proofs/planning
 
 import ./addresses { AddressSet, chunk_size }
 import ./groups { Member, MemberIndex, are_same_members, is_covered, is_laid_out, lay_out }
-import ./jobs { Jobs }
+import ./jobs { Jobs, one_job_makes_one_group }
 import ./memory { Memory, Object }
 import ./moves { Moves, moving_keeps_sound }
 import ./objects { Header, no_object, word_bytes }
@@ -378,7 +378,7 @@ fn list_members(
       and result.sum(member => Int(member.size)) == count_before(sorts, :written, sorts.size)
   }
 
-  labels = jobs.labels(words)
+  labels = jobs.labels(words, layout)
   var members = List<Member>(), at = 0
   while at < words.size {
     invariant at >= 0
@@ -387,7 +387,7 @@ fn list_members(
     }
 
     invariant if is_sound { are_members(members, sorts, heap, at) }
-    invariant if is_sound { have_writers(members, heap, jobs) }
+    invariant every member in members { member.writers == labels.of(words, member.from) }
     invariant if is_sound {
       members.sum(member => Int(member.size)) == count_before(sorts, :written, at)
     }

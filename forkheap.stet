@@ -218,7 +218,8 @@ pub fn Heap.set_root(edit self, name: Str, target: Ref?) fails Problem {
   claim if (old self).is_sound() and @is_genuine(target) { @is_sound() }
 
   if target is some(ref) {
-    @roots.for_editing()[name] = ref.address_under(@stamp)
+    address = ref.address_under(@stamp)
+    @roots.for_editing()[name] = address
   } else {
     _ = @roots.for_editing().swap_remove(name)
   }
@@ -256,7 +257,7 @@ pub fn Heap.rehearse<E>(edit self, job: fn(edit Worker) fails E, job_name: Str =
   // Refs from loading mean the same objects in it.
   claim before Worker.start_rehearsal(member) {
     every ref: Ref {
-      if (old self).accepts(ref) and (old self).is_genuine(ref) {
+      if (old self).is_sound() and (old self).accepts(ref) and (old self).is_genuine(ref) {
         member.accepts(ref) and member.is_genuine(ref)
       }
     }

@@ -3,10 +3,10 @@
 import bitset { BitSet }
 import ./addresses { AddressSet }
 import ./groups { Group }
-import ./labels { Labels, combine }
+import ./labels { Labels, combine, kind_at }
 import ./memory { Memory, Object }
 import ./objects { Header, KindNumber }
-import ./packed { in_order }
+import ./packed { in_order, is_in_order }
 import ./roster { JobNumber, Leader, Roster, Writes }
 
 const unnamed_job = 0
@@ -26,6 +26,15 @@ internal type Jobs {
   declared: BitSet = BitSet.new(),
 }
   claim @by_job.size == @numbers.size + 1
+  claim every writes in @by_job {
+    every at: Size { @named_writes.has(at) or not writes.rehearsed.contains(at) }
+  }
+  claim every kind: KindNumber {
+    @declared.has(kind) == any writes in @by_job { writes.declared.has(kind) }
+  }
+  claim if @numbers.is_empty() {
+    every at: Int { not @named_writes.has(at) }
+  }
   // No two names have one number, and none has the unnamed job's.
   claim every _, number in @numbers { 1 <= number <= @numbers.size }
   claim every name, number in @numbers {
@@ -38,11 +47,11 @@ internal spec fn Jobs.is_named(self, job: AnyJob, name: Str) -> Bool {
 }
 
 internal spec fn Jobs.has_rehearsed(self, job: AnyJob, at: Int) -> Bool {
-  if not (0 <= at <= Size.largest() and 0 <= job.number < @by_job.size) { return false }
+  if not (0 <= at <= Int.max_value() and 0 <= job.number < @by_job.size) { return false }
   if job.number == unnamed_job {
     @unnamed_writes.has(at)
   } else {
-    @by_job[job.number].rehearsed.has(at)
+    at <= Size.largest() and @by_job[job.number].rehearsed.contains(at)
   }
 }
 
@@ -76,6 +85,15 @@ internal spec fn Jobs.have_same_writers(self, a: Object, b: Object) -> Bool {
   opaque
 
   every job: AnyJob { @writes(job, a) == @writes(job, b) }
+}
+
+// With no names, every written object has just the unnamed job.
+internal proof fn one_job_makes_one_group(jobs: Jobs, a: Object, b: Object) {
+  require not jobs.has_names(), jobs.is_written(a), jobs.is_written(b)
+  claim jobs.have_same_writers(a, b)
+
+  prove every job: AnyJob { jobs.writes(job, a) == (job.number == unnamed_job) }
+  prove every job: AnyJob { jobs.writes(job, b) == (job.number == unnamed_job) }
 }
 
 // True if the known names are the earlier ones, with the numbers that they had, and this one.
@@ -195,16 +213,49 @@ internal fn Jobs.declared_objects(
 }
 
 // Returns labels that are equal for two objects exactly when they have the same writers.
-internal fn Jobs.labels(self, words: [Int]) -> Labels { @labels_among(0, @by_job.size, words) }
+internal fn Jobs.labels(self, words: [Int], layout: ProofOnly<List<Object>>) -> Labels {
+  spec heap = Memory { words, layout }
+  claim if heap.is_sound() {
+    every a: Size {
+      every b: Size {
+        if heap.is_start(a) and heap.is_start(b) {
+          (result.of(words, a) == result.of(words, b)) == @have_same_writers(layout[a], layout[b])
+        }
+      }
+    }
+  }
+
+  @labels_among(0, @by_job.size, words)
+}
+
+spec fn Jobs.writes_at(self, job: AnyJob, words: [Int], at: Size) -> Bool {
+  @has_rehearsed(job, at) or @has_declared(job, kind_at(words, at))
+}
+
+spec fn Jobs.are_alike(self, first: Int, end: Int, words: [Int], a: Size, b: Size) -> Bool {
+  every job: AnyJob {
+    if first <= job.number < end { @writes_at(job, words, a) == @writes_at(job, words, b) }
+  }
+}
 
 // The same, going by just the jobs in first..end. Halving them means that a write is visited once
 // for each level, and not once for each job.
 fn Jobs.labels_among(self, first: JobNumber, end: JobNumber, words: [Int]) -> Labels {
   require first < end <= @by_job.size
   decreases end - first
+  claim every a: Size {
+    every b: Size {
+      (result.of(words, a) == result.of(words, b)) == @are_alike(first, end, words, a, b)
+    }
+  }
 
   if end - first == 1 {
-    return Labels.of_job(@rehearsed_by(first), @by_job[first].declared)
+    own = Labels.of_job(@rehearsed_by(first), @by_job[first].declared, proof_only(words))
+    prove every at: Size {
+      own.of(words, at) == Int(@writes_at(AnyJob { number: first }, words, at))
+    }
+
+    return own
   }
 
   middle = (first + end) / 2
@@ -226,6 +277,9 @@ internal fn Jobs.into_roster(take self, take groups: List<Group>, words: [Int]) 
 }
 
 fn Jobs.rehearsed_by(self, job: JobNumber) -> List<Size> {
+  claim is_in_order(result)
+    and every at: Size { result.has(at) == @has_rehearsed(AnyJob { number: job }, at) }
+
   if job == unnamed_job { in_order(@unnamed_writes.list()) } else { @by_job[job].rehearsed.list() }
 }
 

@@ -8,11 +8,11 @@ fn Job.writes(self, address: Address) -> Bool {
 }
 
 fn labels_of(jobs: [Job], words: [Int]) -> Labels {
-  var labels = Labels.of_job([], [])
+  var labels = Labels.of_job([], [], proof_only(words))
   for job in jobs {
     rehearsed: List<Size> = job.rehearsed.map(address => address)
     declared: List<KindNumber> = if job.declared is some(kind) { [kind] } else { [] }
-    labels = combine(labels, Labels.of_job(rehearsed.sorted(), declared), words)
+    labels = combine(labels, Labels.of_job(rehearsed.sorted(), declared, proof_only(words)), words)
   }
 
   labels

@@ -2,7 +2,7 @@
 
 import forkheap { Heap, Worker }
 import tasks
-import ./fixtures { Bulk, account, bulky_heap, root }
+import ./fixtures { Bulk, account, bulky_heap, heap_of_accounts, root }
 
 test "a thousand rehearsals in an isolated task don't each copy the heap" {
   expect tasks.isolated(limits: tasks.Limits { cpu: :total(1s) }, () => {
@@ -36,6 +36,7 @@ fn pass_time(edit heap: Heap, interlude: Interlude) {
       expect heap.allocate(heap.kind("account"), refs: -1) fails :bad_field_count(_)
       expect heap.set_number(accounts, 0, 1) fails :no_such_field(_)
       expect heap.set_ref(accounts, -1, none) fails :no_such_field(_)
+      expect heap.set_root("other", heap_of_accounts(0).root("accounts")) fails :foreign_ref
     }
     :failed_job => {
       expect heap.rehearse((edit _worker) => fail OutOfPaper {}) fails OutOfPaper {}
