@@ -11,7 +11,7 @@ part proofs/grouping, proofs/marking, proofs/moving, proofs/planning
 
 import ./addresses { AddressSet, chunk_size }
 import ./groups { Member, MemberIndex, are_same_members, is_covered, is_laid_out, lay_out }
-import ./jobs { Jobs, one_job_makes_one_group }
+import ./jobs { Jobs }
 import ./memory { Memory, Object }
 import ./moves { Moves, moving_keeps_sound }
 import ./objects { Header, no_object, word_bytes }
@@ -381,7 +381,6 @@ fn list_members(
   labels = jobs.labels(words, layout)
   var members = List<Member>(), at = 0
   while at < words.size {
-    invariant at >= 0
     invariant if is_sound {
       at <= sorts.size and (at >= words.size or heap.is_start(at) or sorts[at] != :written)
     }

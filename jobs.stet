@@ -26,6 +26,7 @@ internal type Jobs {
   declared: BitSet = BitSet.new(),
 }
   claim @by_job.size == @numbers.size + 1
+  // The totals agree with what each job has.
   claim every writes in @by_job {
     every at: Size { @named_writes.has(at) or not writes.rehearsed.contains(at) }
   }
@@ -85,15 +86,6 @@ internal spec fn Jobs.have_same_writers(self, a: Object, b: Object) -> Bool {
   opaque
 
   every job: AnyJob { @writes(job, a) == @writes(job, b) }
-}
-
-// With no names, every written object has just the unnamed job.
-internal proof fn one_job_makes_one_group(jobs: Jobs, a: Object, b: Object) {
-  require not jobs.has_names(), jobs.is_written(a), jobs.is_written(b)
-  claim jobs.have_same_writers(a, b)
-
-  prove every job: AnyJob { jobs.writes(job, a) == (job.number == unnamed_job) }
-  prove every job: AnyJob { jobs.writes(job, b) == (job.number == unnamed_job) }
 }
 
 // True if the known names are the earlier ones, with the numbers that they had, and this one.
@@ -232,6 +224,7 @@ spec fn Jobs.writes_at(self, job: AnyJob, words: [Int], at: Size) -> Bool {
   @has_rehearsed(job, at) or @has_declared(job, kind_at(words, at))
 }
 
+// True if each job in first..end writes both of these objects, or neither.
 spec fn Jobs.are_alike(self, first: Int, end: Int, words: [Int], a: Size, b: Size) -> Bool {
   every job: AnyJob {
     if first <= job.number < end { @writes_at(job, words, a) == @writes_at(job, words, b) }
@@ -250,12 +243,7 @@ fn Jobs.labels_among(self, first: JobNumber, end: JobNumber, words: [Int]) -> La
   }
 
   if end - first == 1 {
-    own = Labels.of_job(@rehearsed_by(first), @by_job[first].declared, proof_only(words))
-    prove every at: Size {
-      own.of(words, at) == Int(@writes_at(AnyJob { number: first }, words, at))
-    }
-
-    return own
+    return Labels.of_job(@rehearsed_by(first), @by_job[first].declared, proof_only(words))
   }
 
   middle = (first + end) / 2

@@ -128,6 +128,8 @@ internal fn combine(left: Labels, right: Labels, words: [Int]) -> Labels {
   }
 
   both = Labels { entries, kinds }
+
+  // Each object's label is the number of its pair, whether or not it has an entry.
   prove every at: Size {
     pairs.get((left.of(words, at), right.of(words, at))) == both.of(words, at)
   }

@@ -7,10 +7,6 @@ internal spec data Object { start: Int, header: Header }
 
 internal spec fn Object.end(self) -> Int { @start + 1 + @header.refs + @header.numbers }
 
-internal spec fn Object.is_in(self, addresses: AddressSet) -> Bool {
-  0 <= @start <= Int.max_value() and addresses.has(@start)
-}
-
 // The words, and for each of them the object that it's a part of. The words alone would only say
 // that if they were read from the first one on, so the proofs keep the layout beside them.
 internal spec data Memory { words: List<Int>, layout: List<Object> }

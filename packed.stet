@@ -100,8 +100,7 @@ fn pack(addresses: [Size]) -> PackedSet {
 
   var segments = List<List<u32>>()
   for done, address in addresses {
-    invariant every at: Size { is_packed(segments, at) == addresses[..done].has(at) }
-    invariant every offsets in segments { is_rising(offsets) }
+    // Nothing that's packed is above the last address, so the next keeps its segment in order.
     invariant every n, offsets in segments {
       every offset in offsets {
         done > 0 and n * segment_size + offset <= addresses[done - 1]

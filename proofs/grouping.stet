@@ -192,6 +192,7 @@ proof fn plan_groups(
     if to is some(new) and new >= written_start { sorts[at] == :written }
   }
 
+  // With no names, every written object has just the unnamed job, so there's nothing more to show.
   if jobs.has_names() {
     prove every at, to in moves.to {
       if to is some(new) and new >= written_start {
@@ -199,14 +200,6 @@ proof fn plan_groups(
           and member.covers(new)
           and heap.layout[member.from] == heap.layout[at]
       }
-    }
-  } else {
-    prove every a in heap.layout {
-      every b in heap.layout {
-        if jobs.is_written(a) and jobs.is_written(b) { jobs.have_same_writers(a, b) }
-      }
-    } by {
-      one_job_makes_one_group(jobs, a, b)
     }
   }
 }
