@@ -1,9 +1,7 @@
 # Notes
 
 ## Open questions about the spec
-- Should a rehearsal forget the writes that its worker made before starting over? The ticket says that
-  it's then as if the worker had done nothing, but rule 4 covers all that a job wrote. They still count,
-  since a rehearsed job that ends each scenario by starting over would otherwise leave every object quiet.
+None.
 
 ## Rules that must always hold
 1. A worker's collection never causes a shared page to be copied.
@@ -19,10 +17,16 @@
    the roots too.
 9. Written objects with the same writers lie side by side, with no other object between them.
 10. Naming jobs never changes what a worker reads, or the size of the snapshot.
-11. Neither memory nor the time to arrange grows as the number of jobs times the heap's size.
+11. Naming jobs takes a few bytes for each object that a job really wrote, however large the jobs are
+    and however they overlap. Memory and the time to arrange go by that, and not by the number of jobs
+    times the heap's size.
 12. After starting over, a worker reads and reports just what a new worker for the same job would.
 13. Starting over changes no other worker.
 14. The time to start over goes by what the worker changed, and not by the heap's size.
+15. A rehearsal that follows another, with no loading between them, takes time by what its job does, and
+    not by the heap's size. That holds in an isolated task too.
+16. Two Refs that a worker accepts are equal exactly when they mean the same object, and a Ref that it
+    refuses equals none that it accepts.
 
 ## Other rules
 - One write makes an object written, and counts of writes don't matter.
@@ -31,6 +35,7 @@
 - A write copies only the page that its field is on, even if the object spans several.
 - A rehearsal that fails still counts the writes that it made. Its job panics if it swaps its worker for
   another.
+- Reading the heap, looking up a known kind, declaring writes and a refused call aren't loading.
 - Writes made while loading don't make an object written. With no rehearsal or declaration, every
   object is quiet.
 - A job's name is any text, compared exactly. The empty name means no name, and all that's rehearsed or
@@ -54,3 +59,5 @@
 - Starting over lets go of the memory of the worker's copies, private objects and own roots.
 - Refs to shared objects last through starting over. Refs to private ones are stale for good, even once
   a new object has the same address.
+- Any stale Ref is refused with the text `the object may have moved or been freed since this reference
+  was made; if it was kept, get it again from a root`.

@@ -177,7 +177,7 @@ fn main() {
 | Collect a worker that has 392,000 live private objects | under 10 ms |
 
 Each worker copies 3,065 pages, against 392,235 without arranging. The bank's run peaks at 5.6 GiB, in
-the rehearsal, which copies pages as an unarranged worker would. The benchmark then reaches 6.2 GiB as it
+the rehearsal, which copies pages as an unarranged worker would. The benchmark then reaches 6.4 GiB as it
 loads the random graph, for which it keeps 1.5 GiB of Refs.
 
 `stet build bench/jobs.stet -o tmp/jobs && tmp/jobs 4096` measures named jobs on 4 GiB, with 20 million
@@ -185,23 +185,57 @@ securities and 396,000 positions. Each pair of figures is with no names, and the
 
 | Jobs | Workers | Pages copied | Rehearse | Arrange |
 |-|-|-|-|-|
-| Daily, and month end, which writes 4 million securities | 30 daily | 6,123,300 → 92,790 | 2.0 s → 2.6 s | 2.0 s → 3.3 s |
-| 30 desks | One each | 92,790 → 3,122 | 1.2 s → 1.1 s | 1.4 s → 1.5 s |
-| 1,000 desks | One each | 395,850 → 4,065 | 1.2 s → 1.1 s | 1.4 s → 1.5 s |
+| Daily, and month end, which writes 4 million securities | 30 daily | 6,123,300 → 92,790 | 2.1 s → 2.2 s | 2.1 s → 3.8 s |
+| 30 desks | One each | 92,790 → 3,122 | 1.2 s → 1.4 s | 1.6 s → 1.8 s |
+| 1,000 desks | One each | 395,850 → 4,065 | 0.7 s → 0.8 s | 1.6 s → 1.8 s |
 
 Starting over takes time by what the worker changed. Measured by hand on 4 GiB, it takes under 1 µs
 after a scenario that copied one page, under 10 µs after 1,000, and about 20 ms after all million.
 
-When you plan for memory, allow for these too. They were measured by hand.
+### What rehearsals cost
+A rehearsal that follows another, with no loading between them, takes time by what its job does. Reading
+the heap or declaring writes isn't loading. 100,000 rehearsals of one write each take 0.1 s, on 20 MiB
+or on 4 GiB. These costs are left:
+- The first rehearsal after loading may make a page table, of 4 bytes a page, which is kept until
+  `arrange`. That takes under 1 ms on 4 GiB.
+- **In an isolated task or a pool's task, Stet copies the whole heap each time it's frozen or unfrozen.**
+  The first rehearsal after loading makes one copy, and loading again makes another. `arrange` makes one,
+  or two straight after a rehearsal. Each takes about 0.3 s for a GiB, and holds the heap twice for that
+  moment. So do all of the loading there before you rehearse. From `main`, nothing is copied.
+- Once a named job has written an eighth as much again, that rehearsal also sorts all that it wrote.
+
+### Planning for memory
+Allow for these, beside the heap and the pages that a rehearsal copies. They were measured by hand.
 - Arranging moves the quiet objects in place, but holds the written ones twice for a moment. One write
   makes a whole object written, so a heap of a few large, written tables needs twice its size.
-- Naming those 1,000 desks adds about 90 MiB to a peak of 4.3 GiB. Jobs that overlap at random cost more:
-  1,000 that each write any 4,000 positions add 360 MiB, and the snapshot keeps their sets of writers.
-- If any job has a name, arranging also needs 24 bytes for each written object, and 1/64 of the heap's
-  size. With all 20 million securities declared by 1,000 jobs, it takes 6 s and peaks at 8.7 GiB.
+- Arranging's marks take 1/16 of the heap's size, and noting what's written up to 1/64.
 - Arranging gives the garbage's memory back only if that was more than half of the heap.
-- In an isolated task, `rehearse` and `arrange` copy the whole heap for a moment. Stet does the same in a
-  pool's task, so call them from `main`.
+
+If any job has a name, add these. They hold however large the jobs are, and however they overlap.
+
+| For each | Memory | Held |
+|-|-|-|
+| Job | About 250 bytes, its name, and 8 bytes for each kind that it declares | As long as the snapshot |
+| Object that a named job wrote, counted once for each such job | 4 bytes, or up to 6 if the job is rehearsed in small parts | Until `arrange`, or for a group's first object, as long as the snapshot |
+| Written object, rehearsed or declared | 24 bytes | In `arrange` |
+| Group of objects with the same writers | About 100 bytes | In `arrange`, and then the snapshot keeps 24 |
+| 64 bytes of the heap | Up to 2 bytes | Until `arrange` ends |
+
+Comparing the writers also takes 16 bytes for each rehearsed object, and 16 more for each of its writers,
+up to 12 of them among a thousand jobs. That's freed before the written objects are held twice, so allow
+for just the larger of the two. As a named rehearsal ends, it briefly takes up to 32 bytes for each
+object that its job has written.
+
+So a large job costs by its size, even if another writes the same objects: thirty that each write 20
+million take 2.2 GiB. Declaring their kind instead costs a job nothing for each object. Arranging takes
+time by the same count of writes, and a little more for each doubling of the number of jobs.
+
+| Heap | Named jobs | Peak | Rehearse | Arrange |
+|-|-|-|-|-|
+| 20,000 positions, 0.8 MiB | 1,000 that each write a random half | 49 MiB | 0.9 s | 0.7 s |
+| 396,000 positions, 15 MiB | 1,000 that each write a random tenth | 269 MiB | 9 s | 6 s |
+| 20 million positions, 762 MiB | One that writes them all | 1,898 MiB, or 1,450 with no name | 1.1 s | 4.5 s |
+| 20 million securities, 4 GiB | 1,000 desks that each declare them all | 8.6 GiB | 0.8 s | 8 s |
 
 ## What's proved
 - **Collecting** never copies a shared page. It keeps every private object that a root or a shared
@@ -231,6 +265,9 @@ When you plan for memory, allow for these too. They were measured by hand.
 - **A Ref** is refused exactly when it's stale or another's, and a refused write changes nothing. No
   two rehearsals or workers of a heap accept each other's private Refs. A Ref that's accepted reaches
   only its own object's fields.
+- **Comparing Refs:** two that a worker accepts are equal exactly when they mean the same object, and one
+  that it refuses equals none that it accepts. A Ref to a shared object means that object in all of a
+  snapshot's workers, and a rehearsal's worker accepts the Refs from loading.
 
 A heap or a worker is *sound* if its objects don't overlap, and every root and reference leads to an
 object or is empty. memory.stet defines that, and moves.stet defines moving objects unharmed. paths.stet
@@ -262,11 +299,13 @@ shows that such a move leaves every chain of references reading the same.
 - That a worker's memory and the time of a collection don't grow with what it shares, apart from its
   page table, which has 4 bytes for each page.
 - That starting over lets go of the worker's memory, and that its time doesn't grow with the heap.
-- That neither memory nor the time to arrange grows as the number of jobs times the heap's size. The
-  tests' jobs write separate objects or declare whole kinds. Where many jobs overlap at random, memory
-  does grow that way, and can reach gigabytes on a small heap (REVIEWS.md).
+- That names take a few bytes for each object that a job wrote, for drawn sizes of heaps and jobs, and
+  that the time to arrange doesn't grow as the number of jobs times the heap's size.
+- That a rehearsal that follows another takes no time by the heap's size, in an isolated task or not.
+- That a Map finds a Ref by an equal one, and that a report's Refs equal the worker's own.
 - Threads and size: scripts run thirty workers on threads over 1 GiB, a thousand jobs over a million
-  securities, 100,000 scenarios over 60 million numbers, and the largest object.
+  securities, a thousand that overlap, one that writes 20 million objects, 100,000 rehearsals over 4 GiB,
+  100,000 scenarios over 60 million numbers, and the largest object.
 
 A Ref's owner and age, a field's index, and the indexes and sums that the compiler can't prove are
 checked at run time, on every call.

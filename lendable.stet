@@ -34,7 +34,7 @@ fn Lendable.take_back(edit self) {
 }
 
 // Loading mostly reads and writes single words. Since the stand-in is empty, the test of a word's
-// index also shows that the list isn't lent, and a second test made loading a fifth slower.
+// index also shows that the list isn't lent. A second test would slow loading by a fifth.
 internal type Words = Lendable<List<Int>>
 
 internal spec fn has_empty_stand_in(words: Words) -> Bool {
