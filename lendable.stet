@@ -3,8 +3,6 @@
 // In an isolated task, both freezing a value and taking it back copy it. So it stays frozen from
 // one rehearsal to the next, until it's next edited.
 
-import hint
-
 // While the value is lent, `own` is an empty stand-in.
 internal type Lendable<T: Copy + Owned> { own: T, lent: Frozen<T>? = none }
 
@@ -29,7 +27,6 @@ internal inline fn Lendable.for_editing(edit self) -> edit T {
 }
 
 fn Lendable.take_back(edit self) {
-  hint.no_inline()  // Every write while loading would otherwise carry this code.
   if @lent.take() is some(frozen) { @own = frozen.into_owned() }
 }
 
@@ -49,22 +46,25 @@ internal inline fn read_words<R: Owned, E>(
 ) -> R fails E {
   proved require has_empty_stand_in(words)
 
-  if at < words.own.size {
-    reader(words.own)
-  } else {
-    hint.cold_path()
-    reader(words.view())
-  }
+  check_owned(words, at) catch NotOwned(_) { return reader(words.view()) }
+  reader(words.own)
 }
 
 internal inline fn set_word(edit words: Words, at: Int, word: Int) {
   proved require has_empty_stand_in(words)
   claim words.view() == (old words).view().with_item_at(at, word)
 
-  if 0 <= at < words.own.size {
-    words.own[at] = word
-  } else {
-    hint.cold_path()
+  check_owned(words, at) catch NotOwned(_) {
     words.for_editing()[at] = word
+    return
   }
+
+  words.own[at] = word
+}
+
+type NotOwned {}
+
+// This fails, and doesn't return false, so that the compiler keeps the rare path out of hot loops.
+inline fn check_owned(words: Words, at: Int) fails NotOwned {
+  if not (0 <= at < words.own.size) { fail NotOwned {} }
 }
