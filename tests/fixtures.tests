@@ -1,4 +1,9 @@
+// Heaps and helpers that many tests use.
+
 import forkheap { Heap, PageSize, Ref, Worker }
+
+// A failure for a rehearsal's job to end with.
+pub data OutOfPaper {}
 
 // Returns a heap whose root "accounts" is a table of accounts. Each has one empty reference and a
 // balance of 100, and is 24 bytes. The pages are 64 bytes by default.

@@ -1,32 +1,8 @@
 // Named jobs on five small objects: the positions a, b, c and d, and the rate q.
 
 import forkheap { Heap, Snapshot, Worker }
-import ./fixtures { root }
-
-const object_names: List<Text> = ["a", "b", "c", "d", "q"]
-
-fn load(edit heap: Heap, numbers: Int = 3) {
-  for name in object_names {
-    kind = heap.kind(if name == "q" { "rate" } else { "position" })
-    heap.set_root(name, heap.allocate(kind, numbers: numbers))
-  }
-}
-
-fn write(edit worker: Worker, names: Str) {
-  for name in names.words() { worker.set_number(root(worker, name), 0, 1) }
-}
-
-fn rehearse(edit heap: Heap, job_name: Str, names: Str) {
-  heap.rehearse((edit worker) => write(edit worker, names), job_name)
-}
-
-fn east_and_west(numbers: Int = 3) -> Heap {
-  var heap = Heap.new(page_size: 64)
-  load(edit heap, numbers)
-  rehearse(edit heap, "east", "a c")
-  rehearse(edit heap, "west", "b d")
-  heap
-}
+import ./five_objects { east_and_west, load, new_heap, object_names, rehearse, write }
+import ./fixtures { OutOfPaper }
 
 // Lists the objects on each page by name, as in "q ac bd".
 fn pages(edit snapshot: Snapshot) -> Text {
@@ -48,8 +24,7 @@ fn copies(edit snapshot: Snapshot, names: Str) -> Int {
 test "each job's objects lie together, whichever is rehearsed first" {
   var jobs: List<(Text, Text)> = [("east", "a c"), ("west", "b d")]
   if each(false, true) { jobs.reverse() }
-  var heap = Heap.new(page_size: 64)
-  load(edit heap)
+  var heap = new_heap()
   for (job_name, names) in jobs { rehearse(edit heap, job_name, names) }
 
   var snapshot = heap.arrange()
@@ -58,8 +33,7 @@ test "each job's objects lie together, whichever is rehearsed first" {
 }
 
 test "rehearsals with no name, or an empty one, are one job" {
-  var heap = Heap.new(page_size: 64)
-  load(edit heap)
+  var heap = new_heap()
   heap.rehearse((edit worker) => write(edit worker, "a c"))
   if each(false, true) { rehearse(edit heap, "idle", "") }
   rehearse(edit heap, "", "b d")
@@ -69,11 +43,9 @@ test "rehearsals with no name, or an empty one, are one job" {
   expect copies(edit snapshot, "a c") == 2 and copies(edit snapshot, "b d") == 2
 }
 
-data OutOfPaper {}
-
 test "an object with two writers is in neither's own group, even if one's rehearsal failed" {
   (numbers, bytes, expected) = each((3, 192, "q ab cd"), (7, 320, "q a b d c"))
-  var heap = east_and_west(numbers)
+  var heap = east_and_west(numbers: numbers)
   expect heap.rehearse((edit worker) => {
     write(edit worker, "a")
     fail OutOfPaper {}
@@ -109,8 +81,7 @@ test "a declared kind counts as written, however often it's declared, and isn't 
 
 test "what a job declares and what it rehearses are one group" {
   job_name = each("", "audit")
-  var heap = Heap.new(page_size: 64)
-  load(edit heap)
+  var heap = new_heap()
   rehearse(edit heap, job_name, "a")
   rehearse(edit heap, "west", "b d")
   heap.declare_writes(heap.kind("rate"), job_name)
@@ -119,8 +90,7 @@ test "what a job declares and what it rehearses are one group" {
 }
 
 test "a kind can be declared on a heap that names no job" {
-  var heap = Heap.new(page_size: 64)
-  load(edit heap)
+  var heap = new_heap()
   heap.declare_writes(heap.kind("position"))
   var snapshot = heap.arrange()
   expect pages(edit snapshot) == "q ab cd"

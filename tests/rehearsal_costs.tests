@@ -2,7 +2,7 @@
 
 import forkheap { Heap, Worker }
 import tasks
-import ./fixtures { Bulk, account, bulky_heap, heap_of_accounts, root }
+import ./fixtures { Bulk, OutOfPaper, account, bulky_heap, heap_of_accounts, root }
 
 test "a thousand rehearsals in an isolated task don't each copy the heap" {
   expect tasks.isolated(limits: tasks.Limits { cpu: :total(1s) }, () => {
@@ -20,8 +20,6 @@ test "a thousand rehearsals in an isolated task don't each copy the heap" {
 
 // Each thing that can come between two rehearsals, and isn't loading.
 type Interlude = no_call | reading | declaring | refused_loading | failed_job
-
-data OutOfPaper {}
 
 fn pass_time(edit heap: Heap, interlude: Interlude) {
   accounts = heap.root("accounts") else panic("the fixture sets it")

@@ -1,5 +1,5 @@
 import forkheap { Heap, PageSpan, Ref, Worker }
-import ./fixtures { account, heap_of_accounts, root }
+import ./fixtures { OutOfPaper, account, heap_of_accounts, root }
 
 fn pay_every_fifth_account(edit worker: Worker) {
   for n in 0..40 by 5 { worker.set_number(account(worker, n), 0, 0) }
@@ -44,8 +44,6 @@ test "a rehearsal leaves the data and the roots as they were" {
   expect worker.number(account(worker, 1), 0) == 100 and worker.ref(account(worker, 1), 0) is none
   expect worker.set_root("leaked", leaked) fails :foreign_ref
 }
-
-data OutOfPaper {}
 
 test "rehearsals add up, even one that fails or writes the value that was there" {
   var heap = heap_of_accounts(8)

@@ -1,34 +1,13 @@
 // Starting over, on five small objects: the positions a, b, c and d, and the rate q.
 
 import forkheap { Collection, Heap, Ref, Snapshot, Worker }
+import ./five_objects { east_and_west, new_heap, object_names, write }
 import ./fixtures { Call, account, call_worker, follow, heap_of_accounts, root }
 
-const object_names: List<Text> = ["a", "b", "c", "d", "q"]
 const clean_report = "1 worker, pages of 64 bytes\nPages shared: 3 of 3\nPages copied: 0"
 
-fn load() -> Heap {
-  var heap = Heap.new(page_size: 64)
-  for n, name in object_names {
-    kind = heap.kind(if name == "q" { "rate" } else { "position" })
-    object = heap.allocate(kind, refs: 1, numbers: 2)
-    heap.set_number(object, 0, 10 * (n + 1))
-    heap.set_root(name, object)
-  }
-
-  heap
-}
-
-fn write(edit worker: Worker, names: Str) {
-  for name in names.words() { worker.set_number(root(worker, name), 0, 1) }
-}
-
 // It has q on page 0, a and c on page 1, and b and d on page 2.
-fn east_and_west() -> Snapshot {
-  var heap = load()
-  heap.rehearse((edit worker) => write(edit worker, "a c"), "east")
-  heap.rehearse((edit worker) => write(edit worker, "b d"), "west")
-  heap.arrange()
-}
+fn new_snapshot() -> Snapshot { east_and_west(refs: 1, numbers: 2).arrange() }
 
 fn expect_as_loaded(worker: Worker) {
   for n, name in object_names {
@@ -39,7 +18,7 @@ fn expect_as_loaded(worker: Worker) {
 }
 
 test "starting over undoes writes, and Refs to shared objects last" {
-  var snapshot = east_and_west()
+  var snapshot = new_snapshot()
   var worker = snapshot.fork()
   (a, q) = (root(worker, "a"), root(worker, "q"))
   worker.set_number(a, 0, 11)
@@ -52,7 +31,7 @@ test "starting over undoes writes, and Refs to shared objects last" {
 }
 
 test "a worker keeps its job, and a later write copies its page anew" {
-  var snapshot = east_and_west()
+  var snapshot = new_snapshot()
   var worker = snapshot.fork_for("east")
   (b, d) = (root(worker, "b"), root(worker, "d"))
   worker.set_number(b, 0, 21)
@@ -70,7 +49,7 @@ test "a worker keeps its job, and a later write copies its page anew" {
 }
 
 test "starting over restores the roots" {
-  var snapshot = east_and_west()
+  var snapshot = new_snapshot()
   var worker = snapshot.fork()
   worker.set_root("a", none)
   worker.set_root("b", root(worker, "c"))
@@ -82,7 +61,7 @@ test "starting over restores the roots" {
 }
 
 test "starting over drops the private objects, and later ones are collected as usual" {
-  var snapshot = east_and_west()
+  var snapshot = new_snapshot()
   var worker = snapshot.fork()
   (a, b) = (root(worker, "a"), root(worker, "b"))
   worker.set_ref(a, 0, worker.allocate(numbers: 1))
@@ -102,7 +81,7 @@ test "starting over drops the private objects, and later ones are collected as u
 }
 
 test "starting over changes no other worker" {
-  var snapshot = east_and_west()
+  var snapshot = new_snapshot()
   var workers = List.filled_by(2, _ => snapshot.fork())
   a = root(workers[0], "a")
   workers[0].set_number(a, 0, 11)
@@ -116,7 +95,7 @@ test "starting over changes no other worker" {
 }
 
 test "a worker that has done nothing can start over, and again" {
-  var snapshot = east_and_west()
+  var snapshot = new_snapshot()
   var worker = snapshot.fork()
   worker.start_over()
   worker.start_over()
@@ -134,7 +113,7 @@ test "a worker of an empty heap can start over" {
 
 test "an earlier scenario's private Ref is stale, though a new object has its address" {
   call = each(Call.all)
-  var snapshot = east_and_west()
+  var snapshot = new_snapshot()
   var worker = snapshot.fork(), notes = List<Ref>()
   for scenario in 0..5 {
     own = worker.allocate(refs: 1, numbers: 1)
@@ -150,7 +129,7 @@ test "an earlier scenario's private Ref is stale, though a new object has its ad
 }
 
 test "a rehearsal counts the writes of every scenario" {
-  var heap = load()
+  var heap = new_heap(refs: 1, numbers: 2)
   heap.rehearse((edit worker) => {
     for name in ["a", "c"] {
       write(edit worker, name)

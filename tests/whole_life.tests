@@ -4,7 +4,7 @@ import forkheap {
   CopyingWrite, Field, Heap, PageSize, Problem, Ref, Report, Snapshot, Worker, max_fields,
 }
 import random
-import ./fixtures { Call, call_worker }
+import ./fixtures { Call, OutOfPaper, call_worker }
 import ./loader { Loader, kind_of }
 import ./model { Model }
 
@@ -25,7 +25,6 @@ const job_names: List<Text> = ["", "east", "East", "-"]
 type Job = Int where 0 <= it < 4
 data Rehearsal { job: Job, steps: List<Step>, does_fail: Bool, then_loads: Bool }
 type Rehearsals = List<Rehearsal> where it.size <= 5
-data JobFailed {}
 data Write { id: Int, field: Field }
 
 // The names of the jobs that write each object that isn't quiet.
@@ -216,8 +215,8 @@ fn rehearse(
     written = Set.of((pair.undone_writes + pair.shared_writes).map(write => write.id))
     bad_refs.append(pair.private_refs(:foreign_ref))
     swap(edit worker, edit pair.worker)
-    if rehearsal.does_fail { fail JobFailed {} }
-  }, job_name: job_names[rehearsal.job]) catch JobFailed(_) {
+    if rehearsal.does_fail { fail OutOfPaper {} }
+  }, job_name: job_names[rehearsal.job]) catch OutOfPaper(_) {
     has_failed = true
   }
 
