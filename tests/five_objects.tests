@@ -7,8 +7,8 @@ import ./fixtures { root }
 pub const object_names: List<Text> = ["a", "b", "c", "d", "q"]
 
 // Number 0 of each object is 10, 20 and so on.
-pub fn load(edit heap: Heap, refs: Int = 0, numbers: Int = 3) {
-  for n, name in object_names {
+pub fn load(edit heap: Heap, refs: Int = 0, numbers: Int = 3, names: [Text] = object_names) {
+  for n, name in names {
     object = heap.allocate(heap.kind(if name == "q" { "rate" } else { "position" }), refs, numbers)
     heap.set_number(object, 0, 10 * (n + 1))
     heap.set_root(name, object)

@@ -1,6 +1,6 @@
 // Named jobs on five small objects: the positions a, b, c and d, and the rate q.
 
-import forkheap { Heap, Snapshot, Worker }
+import forkheap { Heap, InRehearsal, Snapshot, Worker }
 import ./five_objects { east_and_west, load, new_heap, object_names, rehearse, write }
 import ./fixtures { OutOfPaper }
 
@@ -182,4 +182,60 @@ test "a rehearsal's own report is the same whether or not it names its job" {
            1  rate      number 0  written
       """
   }, job_name: each("", "east"))
+}
+
+// Each of these four objects fills a page.
+fn one_object_a_page() -> Heap {
+  var heap = Heap.new(page_size: 64)
+  load(edit heap, numbers: 7, names: ["a", "b", "c", "q"])
+  heap
+}
+
+// Has a new worker write these objects, and returns the pages that it copied, with their verdicts.
+fn copied_pages(edit snapshot: Snapshot, job_name: Str, names: Str) -> List<(Int, InRehearsal)> {
+  work(edit snapshot, job_name, names)
+    .report().writes
+    .map(line => (Int(line.page), line.in_rehearsal()))
+}
+
+test "what was rehearsed with no name is another job's to a named one" {
+  var heap = one_object_a_page()
+  rehearse(edit heap, "", "a b")
+  rehearse(edit heap, "east", "b c")
+  var snapshot = heap.arrange()
+  expect snapshot.bytes() == 256
+  expect copied_pages(edit snapshot, "east", "q a b c")
+    == [(0, :quiet), (1, :other_job), (2, :written), (3, :written)]
+  expect copied_pages(edit snapshot, "", "q a b c")
+    == [(0, :quiet), (1, :written), (2, :written), (3, :written)]
+}
+
+fn without_roots(names: Str) -> Snapshot {
+  var heap = one_object_a_page()
+  rehearse(edit heap, "east", "a")
+  rehearse(edit heap, "west", "b")
+  for name in names.words() { heap.set_root(name, none) }
+  heap.arrange()
+}
+
+test "a job is still known when what it wrote is garbage" {
+  var snapshot = without_roots("a")
+  expect snapshot.bytes() == 192 and copied_pages(edit snapshot, "east", "b") == [(2, :other_job)]
+}
+
+test "a job is still known when all that any job wrote is garbage" {
+  var snapshot = without_roots("a b")
+  expect snapshot.bytes() == 128 and copied_pages(edit snapshot, "east", "c") == [(0, :quiet)]
+}
+
+test "a job owns both what it rehearsed and what it declared" {
+  var heap = one_object_a_page()
+  rehearse(edit heap, "audit", "a")
+  heap.declare_writes(heap.kind("rate"), "audit")
+  rehearse(edit heap, "east", "b")
+  var snapshot = heap.arrange()
+  expect copied_pages(edit snapshot, "audit", "c a q b")
+    == [(0, :quiet), (1, :written), (2, :written), (3, :other_job)]
+  expect copied_pages(edit snapshot, "east", "c a q b")
+    == [(0, :quiet), (1, :other_job), (2, :other_job), (3, :written)]
 }

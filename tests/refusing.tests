@@ -1,7 +1,7 @@
-// Each Ref here has the address of a real object of whoever it's given to, so only its stamp stops
-// the call.
+// Calls that are refused. Each bad Ref here has the address of a real object of whoever it's given
+// to, so only its stamp stops the call.
 
-import forkheap { Heap, Ref, Worker }
+import forkheap { Heap, Problem, Ref, Worker, max_kinds }
 import sim
 import tasks
 import ./fixtures { Call, account, call_heap, call_worker, heap_of_accounts, root }
@@ -96,4 +96,30 @@ test "a rehearsal's job panics if it swaps its worker for another" {
     var heap = heap_of_accounts(1), other = heap_of_accounts(1)
     heap.rehearse((edit ours) => other.rehearse((edit theirs) => swap(edit ours, edit theirs)))
   }) fails tasks.StopReport { .. }
+}
+
+fn refusal_of<T: Owned>(call: fn() -> T fails Problem) -> Text {
+  _ = call() catch problem { return "{problem}" }
+  "it wasn't refused"
+}
+
+test "each refusal says what was wrong" {
+  var heap = Heap.new(page_size: 64), other = heap_of_accounts(1)
+  kind = heap.kind("kind 0")
+  empty = heap.allocate(kind)
+  expect refusal_of(() => heap.ref(empty, 2)) == "the object has no reference 2"
+  expect refusal_of(() => heap.number(empty, -1)) == "the object has no number -1"
+  expect refusal_of(() => heap.allocate(kind, refs: -1))
+    == "a count of fields must be from 0 to 67108863, not -1"
+  expect refusal_of(() => other.allocate(kind)) == "the kind belongs to another heap"
+  expect refusal_of(() => other.ref_count(empty))
+    == "the reference belongs to another worker or another heap"
+
+  for n in 1..max_kinds { _ = heap.kind("kind {n}") }
+  expect refusal_of(() => heap.kind("one more")) == "a heap can have at most 2048 kinds"
+
+  var ours = heap.arrange(), theirs = other.arrange()
+  expect refusal_of(() => ours.report([theirs.fork()]))
+    == "the worker wasn't cloned from this snapshot"
+  expect refusal_of(() => ours.fork_for("east")) == "no job of that name was rehearsed or declared"
 }

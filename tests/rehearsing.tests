@@ -112,3 +112,57 @@ test "a rehearsal sees what's been loaded since the last one, and nothing that o
   expect snapshot.bytes() == 824 and worker.pages_copied() == 1
   expect worker.report().writes[0].in_rehearsal() == :other_job
 }
+
+// Each of these edits a different part of what the heap lends to a rehearsal.
+type Loading = set_ref | remove_root | add_kind
+
+test "a rehearsal sees any one sort of loading since the last" {
+  loading = each(Loading.all)
+  var heap = Heap.new(page_size: 64)
+  a = heap.allocate(heap.kind("account"), refs: 1)
+  b = heap.allocate(heap.kind("account"), numbers: 1)
+  heap.set_root("a", a)
+  heap.set_root("b", b)
+  heap.rehearse((edit worker) => worker.set_number(b, 0, 1))
+
+  match loading {
+    :set_ref => heap.set_ref(a, 0, b)
+    :remove_root => heap.set_root("b", none)
+    :add_kind => heap.set_root("fee", heap.allocate(heap.kind("fee"), numbers: 1))
+  }
+
+  heap.rehearse((edit worker) => {
+    match loading {
+      :set_ref => expect worker.ref(a, 0) == b
+      :remove_root => expect worker.root("b") is none
+      :add_kind => {
+        worker.set_number(root(worker, "fee"), 0, 1)
+        expect worker.report().writes.map(write => write.kind) == ["fee"]
+      }
+    }
+
+    expect worker.number(b, 0) == 0
+  })
+}
+
+test "a rehearsal has the right pages, whether or not loading has added one since the last" {
+  var heap = Heap.new(page_size: 64)
+  kind = heap.kind("account")
+  a = heap.allocate(kind, numbers: 1)
+  heap.rehearse((edit worker) => worker.set_number(a, 0, 1))
+
+  b = heap.allocate(kind, numbers: 5)  // This just fills the page.
+  heap.rehearse((edit worker) => {
+    expect worker.report().pages_shared == 1 and worker.report().pages == 1
+    worker.set_number(b, 4, 1)
+    expect worker.pages_copied() == 1 and worker.number(a, 0) == 0
+  })
+
+  _ = heap.allocate(kind)
+  heap.rehearse((edit worker) => {
+    expect worker.report().pages_shared == 2 and worker.report().pages == 2
+    expect worker.number(b, 4) == 0
+  })
+
+  expect heap.bytes() == 72
+}

@@ -1,4 +1,4 @@
-import forkheap { CopyingWrite, Snapshot }
+import forkheap { CopyingWrite, Heap, Snapshot }
 import ./fixtures { account, heap_of_accounts, root }
 
 // The table and 15 quiet accounts take pages 0 to 7, and account 3 is alone on page 8.
@@ -67,4 +67,20 @@ test "with no workers, every page is shared" {
 test "another snapshot's worker is refused" {
   var other = rehearsed_snapshot()
   expect rehearsed_snapshot().report([other.fork()]) fails :foreign_worker
+}
+
+test "writes all over one large object share a row, and its counts have commas" {
+  var heap = Heap.new(page_size: 64)
+  heap.set_root("prices", heap.allocate(heap.kind("prices"), numbers: 20_000))
+  var snapshot = heap.arrange()
+  var worker = snapshot.fork()
+  for n in 0..20_000 { worker.set_number(root(worker, "prices"), n, 1) }
+
+  expect "{worker.report()}" == """
+    1 worker, pages of 64 bytes
+    Pages shared: 0 of 2,501
+    Pages copied: 2,501
+    Copies  Kind    Fields              In rehearsal
+     2,501  prices  numbers 0 to 19999  quiet
+    """
 }
