@@ -1,6 +1,6 @@
 // Measures what naming jobs costs and saves. The argument is about how many MiB to load.
 
-import ./desks { Team }
+import ../workloads/desks { Team }
 
 const bytes_per_security = 217
 

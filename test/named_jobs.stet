@@ -1,6 +1,6 @@
 // Counts the pages that teams copy on a million securities, with and without names for their jobs.
 
-import ../bench/desks { Team }
+import ../workloads/desks { Team }
 
 fn check(team: Team, bytes: Int, copies: Int) {
   var heap = desks.load(1_000_000)

@@ -4,7 +4,7 @@
 import forkheap { Heap }
 import random
 import tasks
-import ../bench/positions { Outcome }
+import ../workloads/positions { Outcome }
 import ./fixtures { account, heap_of_accounts }
 
 fn rehearse_desks(edit heap: Heap, desks: Size, first_account: Size) {

@@ -2,19 +2,13 @@
 
 import forkheap { Heap, Worker }
 import tasks
+import ../workloads/tables
 import ./fixtures { Bulk, OutOfPaper, account, bulky_heap, heap_of_accounts, root }
 
 test "a thousand rehearsals in an isolated task don't each copy the heap" {
   expect tasks.isolated(limits: tasks.Limits { cpu: :total(1s) }, () => {
-    var heap = Heap.new(page_size: 1 << 20)
-    for n in 0..2 {
-      heap.set_root("table {n}", heap.allocate(heap.kind("table"), numbers: 600_000))
-    }
-
-    heap.set_root("account", heap.allocate(heap.kind("account"), numbers: 1))
-    for n in 0..1000 {
-      heap.rehearse((edit worker) => worker.set_number(root(worker, "account"), 0, 1), "job {n}")
-    }
+    var heap = tables.load(2, numbers: 600_000, page_size: 1 << 20)
+    tables.rehearse_tiny_jobs(edit heap, 1000, has_names: true)
   }) succeeds
 }
 
@@ -59,16 +53,8 @@ test "many tiny rehearsals fit in the same time on a small heap and a large one"
   (numbers, has_names) = (each(512, 1 << 19), each(false, true))
 
   expect tasks.isolated(limits: tasks.Limits { cpu: :total(500ms) }, () => {
-    var heap = Heap.new()
-    for n in 0..16 {
-      heap.set_root("table {n}", heap.allocate(heap.kind("table"), numbers: numbers))
-    }
-
-    heap.set_root("account", heap.allocate(heap.kind("account"), numbers: 1))
-    for n in 0..50_000 {
-      job_name = if has_names { "job {n}" } else { "" }
-      heap.rehearse((edit worker) => worker.set_number(root(worker, "account"), 0, 1), job_name)
-    }
+    var heap = tables.load(16, numbers)
+    tables.rehearse_tiny_jobs(edit heap, 50_000, has_names)
   }) succeeds
 }
 

@@ -1,8 +1,8 @@
 // Runs many overlapping jobs, one large job and many tiny ones, each at full size.
 
-import forkheap { Heap }
 import tasks
-import ./positions { Outcome }
+import ../../workloads/positions { Outcome }
+import ../../workloads/tables
 
 fn check_overlapping_jobs() {
   var heap = positions.load(396_000)
@@ -21,21 +21,10 @@ fn check_large_job(first_name: Str, second_name: Str) {
   if heap.arrange().bytes() != 800_002_048 { panic("the large job's snapshot has the wrong size") }
 }
 
-fn time_tiny_jobs(tables: Size, numbers: Size, jobs: Size, has_names: Bool) -> Duration {
-  var heap = Heap.new()
-  for n in 0..tables {
-    heap.set_root("table {n}", heap.allocate(heap.kind("table"), numbers: numbers))
-  }
-
-  account = heap.allocate(heap.kind("account"), numbers: 1)
-  heap.set_root("account", account)
-
+fn time_tiny_jobs(table_count: Size, numbers: Size, jobs: Size, has_names: Bool) -> Duration {
+  var heap = tables.load(table_count, numbers)
   start = Clock.monotonic()
-  for n in 0..jobs {
-    job_name = if has_names { "job {n}" } else { "" }
-    heap.rehearse((edit worker) => worker.set_number(account, 0, 1), job_name)
-  }
-
+  tables.rehearse_tiny_jobs(edit heap, jobs, has_names)
   Clock.monotonic() - start
 }
 
@@ -45,11 +34,11 @@ fn main() {
   check_large_job("idle", "")
 
   isolated = tasks.isolated(
-    () => time_tiny_jobs(tables: 2, numbers: 60_000_000, jobs: 1000, has_names: true)
+    () => time_tiny_jobs(table_count: 2, numbers: 60_000_000, jobs: 1000, has_names: true)
   )
   if isolated >= 5s { panic("the isolated rehearsals took {isolated}") }
   for has_names in [false, true] {
-    took = time_tiny_jobs(tables: 16, numbers: 33_554_432, jobs: 100_000, has_names)
+    took = time_tiny_jobs(table_count: 16, numbers: 33_554_432, jobs: 100_000, has_names)
     if took >= 3s { panic("the tiny rehearsals took {took}") }
   }
 }
