@@ -16,22 +16,25 @@ type Rehearsals = List<Rehearsal> where it.size <= 5
 // The names of the jobs that write each object that isn't quiet.
 type Writers = Map<Int, Set<Text>>
 
-// Clones a worker for the job, or else for none, after checking that an unknown one is refused.
-fn pair_for(
-  edit snapshot: Snapshot,
-  job_name: Str,
-  is_known: Bool,
-  model: Model,
-  bad_refs: [(Ref, Problem)],
-) -> Pair {
-  if not is_known {
-    expect snapshot.fork_for(job_name) fails :unknown_job
-    return new_pair(snapshot.fork(), model, bad_refs)
+// What was done to a heap before it was arranged.
+type History {
+  rehearsed: Writers = Map(),
+  // Each is a kind and the job that declared it.
+  declared: List<(Text, Text)> = [],
+  known_jobs: Set<Text> = Set(),
+  // Refs that later workers have to refuse, and why.
+  bad_refs: List<(Ref, Problem)> = [],
+}
+
+fn History.writers(self, model: Model) -> Writers {
+  var writers = @rehearsed
+  for (kind, job_name) in @declared {
+    for id in 0..model.objects.size {
+      if kind_of(id) == kind { writers.get_or_insert(id, Set()).add(job_name) }
+    }
   }
 
-  var pair = new_pair(snapshot.fork_for(job_name), model, bad_refs)
-  pair.job_name = job_name
-  pair
+  writers
 }
 
 // Returns the ids of the objects that it wrote. A Pair owns its worker, so the rehearsal's is
@@ -59,12 +62,66 @@ fn rehearse(
   written
 }
 
-// Sometimes declares a kind or two, each for any job, and notes each as (kind, job).
-fn declare_some(edit loader: Loader, edit declared: List<(Text, Text)>) {
+// Sometimes declares a kind or two, each for any job.
+fn declare_some(edit loader: Loader, edit history: History) {
   while loader.rng.below(3) == 0 {
     (kind, job_name) = (kind_of(loader.rng.below(23)), job_names[loader.rng.below(job_names.size)])
     loader.heap.declare_writes(loader.heap.kind(kind), job_name)
-    declared.push((kind, job_name))
+    history.declared.push((kind, job_name))
+    history.known_jobs.add(job_name)
+  }
+}
+
+// Jobs that write nothing change nothing, but they make the others the 70th or the 200th.
+fn rehearse_some_idle_jobs(edit loader: Loader) {
+  if loader.rng.below(4) != 0 { return }
+  for n in 0..loader.rng.below(200) {
+    loader.heap.rehearse((edit _worker) => {}, job_name: "idle {n}")
+  }
+}
+
+// Does all that comes before arranging.
+fn load_and_rehearse(edit loader: Loader, rehearsals: [Rehearsal]) -> History {
+  var history = History {}
+  declare_some(edit loader, edit history)
+  loader.load_more()
+  for rehearsal in rehearsals {
+    rehearse_some_idle_jobs(edit loader)
+    job_name = job_names[rehearsal.job]
+    history.known_jobs.add(job_name)
+    for id in rehearse(edit loader.heap, loader.model, rehearsal, edit history.bad_refs) {
+      history.rehearsed.get_or_insert(id, Set()).add(job_name)
+    }
+
+    declare_some(edit loader, edit history)
+    loader.compare()
+    if rehearsal.then_loads { loader.load_more() }
+  }
+
+  history.bad_refs.append(loader.refs.map(ref => (ref, Problem.stale_ref)))
+  history
+}
+
+// Clones a worker for the job, or else for none, after checking that an unknown one is refused.
+fn pair_for(edit snapshot: Snapshot, job_name: Str, model: Model, history: History) -> Pair {
+  if job_name != "" and not history.known_jobs.has(job_name) {
+    expect snapshot.fork_for(job_name) fails :unknown_job
+    return new_pair(snapshot.fork(), model, history.bad_refs)
+  }
+
+  var pair = new_pair(snapshot.fork_for(job_name), model, history.bad_refs)
+  pair.job_name = job_name
+  pair
+}
+
+// Each step goes to one of the team. The next worker then has to refuse any new private Ref.
+fn share_out(edit team: [Pair], work: [(u8, Step)]) {
+  for (choice, step) in work {
+    who = Int(choice) % team.size
+    team[who].take_step(step)
+    if step is :allocate(_, _) and team[who].private_refs(:foreign_ref).last() is some(theirs) {
+      team[(who + 1) % team.size].bad_refs.push(theirs)
+    }
   }
 }
 
@@ -139,94 +196,71 @@ fn expected_report(team: [Pair], plan: Plan) -> Report {
   }
 }
 
+fn expect_reports(snapshot: Snapshot, take team: List<Pair>, plan: Plan) {
+  for n, pair in team {
+    expect pair.worker.report() == expected_report(team[n..=n], plan)
+  }
+
+  // The team is listed backward, since a report goes by position and not by the order of cloning.
+  team.reverse()
+  expected = expected_report(team, plan)
+  var workers = List<Worker>()
+  for pair in take team { workers.push(take pair.worker) }
+  expect snapshot.report(workers) == expected
+}
+
 fn run_whole_life(seed: u32, rehearsals: [Rehearsal], work: [(u8, Step)]) {
   var rng = random.new(seed)
   page_size: PageSize = 64 << rng.below(4)
-  var loader = Loader { heap: Heap.new(page_size), rng }, writers: Writers = Map()
-  var bad_refs = List<(Ref, Problem)>(), declared = List<(Text, Text)>()
-  declare_some(edit loader, edit declared)
-  loader.load_more()
-  for rehearsal in rehearsals {
-    // Jobs that write nothing change nothing, but they make the others the 70th or the 200th.
-    if loader.rng.below(4) == 0 {
-      for n in 0..loader.rng.below(200) {
-        loader.heap.rehearse((edit _worker) => {}, job_name: "idle {n}")
-      }
-    }
+  var loader = Loader { heap: Heap.new(page_size), rng }
+  history = load_and_rehearse(edit loader, rehearsals)
 
-    for id in rehearse(edit loader.heap, loader.model, rehearsal, edit bad_refs) {
-      writers.get_or_insert(id, Set()).add(job_names[rehearsal.job])
-    }
-
-    declare_some(edit loader, edit declared)
-    loader.compare()
-    if rehearsal.then_loads { loader.load_more() }
-  }
-
-  for (kind, job_name) in declared {
-    for id in 0..loader.refs.size {
-      if kind_of(id) == kind { writers.get_or_insert(id, Set()).add(job_name) }
-    }
-  }
-
-  bad_refs.append(loader.refs.map(ref => (ref, Problem.stale_ref)))
   Loader { heap, model, .. } = take loader
   var snapshot = heap.arrange()
-  var pairs = List.filled_by(3, n => {
-    job_name = job_names[(Int(seed) + n) % job_names.size]
-    is_known = job_name == ""
-      or rehearsals.any(rehearsal => job_names[rehearsal.job] == job_name)
-      or declared.any(((_, declarer)) => declarer == job_name)
-    pair_for(edit snapshot, job_name, is_known, model, bad_refs)
+  var team = List.filled_by(3, n => {
+    pair_for(edit snapshot, job_names[(Int(seed) + n) % job_names.size], model, history)
   })
 
-  expect_separate_pages(snapshot, pairs[0], writers)
-  plan = Plan.of(model, writers, page_size)
-  expect_planned_pages(snapshot, pairs[0], plan)
+  plan = Plan.of(model, history.writers(model), page_size)
+  expect_separate_pages(snapshot, team[0], plan.writers)
+  expect_planned_pages(snapshot, team[0], plan)
 
-  for (who, step) in work {
-    pairs[who % 3].take_step(step)
-    if step is :allocate(_, _)
-        and pairs[who % 3].private_refs(:foreign_ref).last() is some(theirs) {
-      pairs[(who % 3 + 1) % 3].bad_refs.push(theirs)
-    }
-  }
-
-  pairs.push(new_pair(snapshot.fork(), model, bad_refs))
-  for edit pair in pairs {
+  share_out(edit team, work)
+  team.push(new_pair(snapshot.fork(), model, history.bad_refs))
+  for edit pair in team {
     pair.compare()
     pair.collect()
   }
 
-  for n, pair in pairs {
-    expect pair.worker.report() == expected_report(pairs[n..=n], plan)
-  }
-
-  // The team is listed backward, since a report goes by position and not by the order of cloning.
-  pairs.reverse()
-  expected = expected_report(pairs, plan)
-  var team = List<Worker>()
-  for pair in take pairs { team.push(take pair.worker) }
-  expect snapshot.report(team) == expected
+  expect_reports(snapshot, team, plan)
 }
 
 test "a heap agrees with the model" (seed: u32, rehearsals: Rehearsals, work: List<(u8, Step)>) {
   run_whole_life(seed, rehearsals, work)
 }
 
-// Generated lists are short, and seldom leave private objects to outlive several collections.
-test "a heap agrees with the model over long runs" {
-  seed = each(0..40)
-  var rng = random.new(1000 + seed)
+// Generated lists are short, and seldom leave private objects to outlive several collections. So
+// this draws its own steps.
+fn run_long_life(
+  seed: Size,
+  take rng: random.Rng,
+  rehearsal_steps: Size,
+  draw_step: fn(edit random.Rng) -> Step,
+) {
   rehearsals = List.filled_by(1 + seed % 3, _ => Rehearsal {
     job: rng.below(4),
-    steps: List.filled_by(seed, _ => random_step(edit rng)),
+    steps: List.filled_by(rehearsal_steps, _ => draw_step(edit rng)),
     does_fail: rng.below(4) == 0,
     then_loads: rng.below(2) == 0,
   })
 
-  work = List.filled_by(720, _ => (u8(rng.below(3)), random_step(edit rng)))
+  work = List.filled_by(720, _ => (u8(rng.below(3)), draw_step(edit rng)))
   run_whole_life(u32(seed), rehearsals, work)
+}
+
+test "a heap agrees with the model over long runs" {
+  seed = each(0..40)
+  run_long_life(seed, random.new(1000 + seed), rehearsal_steps: seed, draw_step: random_step)
 }
 
 fn scenario_step(edit rng: random.Rng) -> Step {
@@ -235,14 +269,5 @@ fn scenario_step(edit rng: random.Rng) -> Step {
 
 test "a heap agrees with the model over many scenarios" {
   seed = each(0..40)
-  var rng = random.new(2000 + seed)
-  rehearsals = List.filled_by(1 + seed % 3, _ => Rehearsal {
-    job: rng.below(4),
-    steps: List.filled_by(2 * seed, _ => scenario_step(edit rng)),
-    does_fail: rng.below(4) == 0,
-    then_loads: rng.below(2) == 0,
-  })
-
-  work = List.filled_by(720, _ => (u8(rng.below(3)), scenario_step(edit rng)))
-  run_whole_life(u32(seed), rehearsals, work)
+  run_long_life(seed, random.new(2000 + seed), rehearsal_steps: 2 * seed, draw_step: scenario_step)
 }
