@@ -85,10 +85,28 @@ data Workload {
   does_declare: Bool,
 }
 
+// These are in bytes, and come from the plan for memory in README.md.
+//
+// A job takes 4 for an object that it wrote, or up to 6 if it's rehearsed in parts.
+const per_write = 6
+
+// At worst, each written object is a group of its own. That takes about 100, on top of 24 to list
+// the object and 32 to compare its writers, which comes to about 160.
+const per_written_object = 160
+
+// A job takes about 250 and its name. A limit also counts the spare room in the table of jobs, and
+// so up to twice that.
+const per_job = 600
+
 fn Workload.expect_within_plan(self) {
   (accounts, jobs, writes) = (128 << @accounts, 1 << @jobs, 4 << @writes)
+
+  // An account takes 32 bytes with its place in the table. The heap's list may have as much again
+  // to spare, and an isolated task copies it.
   for_heap = (256 << 10) + 3 * 32 * accounts
-  for_names = 6 * jobs * min(writes, accounts) + 160 * min(jobs * writes, accounts) + 600 * jobs
+  for_names = per_write * jobs * min(writes, accounts)
+    + per_written_object * min(jobs * writes, accounts)
+    + per_job * jobs
 
   // Arranging lists a declared object too, in 24 bytes, and a limit counts a list's spare room.
   for_declared = if @does_declare { 2 * 24 * accounts } else { 0 }
