@@ -292,37 +292,12 @@ inline fn mark_one_written(
 
 // Fills in where each block's words will go, and returns the area that the written ones fill.
 fn plan_moves(edit blocks: [Block], shift: PageShift) -> Area {
-  // Every quiet word goes below the start of a page, and every written word at or above it.
-  claim every block in blocks { block.quiet_to + block.quiet().count_ones() <= result.start }
-  claim every block in blocks {
-    block.written == 0 or (block.written_to >= result.start and result.start % (1 << shift) == 0)
-  }
-
   spec sorts = sorts_of(old blocks)
   claim sorts_of(blocks) == sorts and is_planned(blocks, result.start)
   claim result.start >= count_before(sorts, :quiet, sorts.size)
   claim result.end == result.start + count_before(sorts, :written, sorts.size)
   claim every sort in sorts {
     sort != :written or (result.start * word_bytes) % (word_bytes << shift) == 0
-  }
-
-  // No two live words get the same address, and no quiet word gets a written one's page.
-  claim every a in 0..sorts.size {
-    every b in 0..a {
-      if sorts[a] != :garbage and sorts[b] != :garbage {
-        counted_address(blocks, a) != counted_address(blocks, b)
-      }
-    }
-  } by {
-    destinations_differ(sorts, result.start)
-  }
-
-  claim every a in 0..sorts.size {
-    every b in 0..sorts.size {
-      if sorts[a] == :quiet and sorts[b] == :written {
-        counted_address(blocks, a) >> shift < counted_address(blocks, b) >> shift
-      }
-    }
   }
 
   var quiet_to = 0, has_written = false

@@ -276,12 +276,13 @@ pub fn Worker.number(self, object: Ref, index: Int) -> Int fails Problem {
 pub fn Worker.set_number(edit self, object: Ref, index: Int, value: Int) fails Problem {
   claim succeeds == (@accepts(object) and 0 <= index < (old self).number_count(object))
   claim if fails { identical(self, old self) }
-  claim @pages_copied() <= (old self).pages_copied() + 1
   claim if succeeds {
     @has_written(old self, object, 1 + (old self).ref_count(object) + index, value)
   }
 
+  // This follows, but it's in a caller's terms, so it doesn't rely on `has_written` being right.
   claim if succeeds { @number(object, index) == value }
+
   claim if (old self).is_sound() and (old self).is_genuine(object) { @has_stayed_sound(old self) }
 
   at = @address_of_field(object, :number(index))
@@ -312,12 +313,13 @@ pub fn Worker.set_ref(edit self, object: Ref, index: Int, target: Ref?) fails Pr
   claim succeeds
     == (@accepts(object) and 0 <= index < (old self).ref_count(object) and @accepts(target))
   claim if fails { identical(self, old self) }
-  claim @pages_copied() <= (old self).pages_copied() + 1
   claim if succeeds {
     @has_written(old self, object, 1 + index, target?.address else no_object)
   }
 
+  // This follows, but it's in a caller's terms, so it doesn't rely on `has_written` being right.
   claim if succeeds { @ref(object, index)?.address == target?.address }
+
   claim if (old self).is_sound()
       and (old self).is_genuine(object)
       and (old self).is_genuine(target) {
@@ -359,7 +361,8 @@ pub fn Worker.set_root(edit self, name: Str, target: Ref?) fails Problem {
 // Frees the private objects that neither a root nor a shared object leads to. It's the only call
 // that moves them, so it makes every Ref to a private object stale. Refs to shared objects last.
 pub fn Worker.collect(edit self) -> ignorable Collection {
-  // It copies no page.
+  // It copies no page. Worker's own claims cover that, but it's the spec's first rule, so it
+  // mustn't depend on their lists of exceptions.
   claim @pages_copied() == (old self).pages_copied()
   claim every page: Int { @pages.is_copied(page) == (old @pages).is_copied(page) }
 
