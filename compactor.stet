@@ -9,7 +9,7 @@
 
 part proofs/grouping, proofs/marking, proofs/moving, proofs/planning
 
-import ./addresses { AddressSet, chunk_size }
+import ./sparse_bits { SparseBitSet, chunk_size }
 import ./groups { Member, MemberIndex, are_same_members, is_covered, is_laid_out, lay_out }
 import ./jobs { Jobs }
 import ./memory { Memory, Object }
@@ -231,7 +231,7 @@ inline fn mark(
 }
 
 fn mark_written(
-  written: AddressSet,
+  written: SparseBitSet,
   words: [Int],
   edit blocks: [Block],
   layout: ProofOnly<List<Object>>,

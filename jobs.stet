@@ -1,12 +1,12 @@
 // A heap's jobs, and which of them write each object.
 
 import bitset { BitSet }
-import ./addresses { AddressSet }
+import ./sparse_bits { SparseBitSet }
 import ./groups { Group }
 import ./labels { Labels, combine, kind_at }
 import ./memory { Memory, Object }
 import ./objects { Header, KindNumber }
-import ./packed { in_order, is_in_order }
+import ./rising { is_rising, sorted_without_repeats }
 import ./roster { JobNumber, Leader, Roster, Writes }
 
 const unnamed_job = 0
@@ -20,15 +20,15 @@ internal type Jobs {
   by_job: List<Writes> = [Writes {}],
   // The addresses of the objects that rehearsals with no name have written. They're left out of
   // `by_job`, so a heap that names no job needs only this bitmap.
-  internal readonly unnamed_writes: AddressSet = AddressSet.new(),
+  internal readonly unnamed_writes: SparseBitSet = SparseBitSet.new(),
   // The objects that any other rehearsal has written, and the kinds that any job has declared.
-  internal readonly named_writes: AddressSet = AddressSet.new(),
+  internal readonly named_writes: SparseBitSet = SparseBitSet.new(),
   declared: BitSet = BitSet.new(),
 }
   claim @by_job.size == @numbers.size + 1
   // The totals agree with what each job has.
   claim every writes in @by_job {
-    every at: Size { @named_writes.has(at) or not writes.rehearsed.contains(at) }
+    every at: Size { @named_writes.has(at) or not writes.rehearsed.spec_has(at) }
   }
   claim every kind: KindNumber {
     @declared.has(kind) == any writes in @by_job { writes.declared.has(kind) }
@@ -52,7 +52,7 @@ internal spec fn Jobs.has_rehearsed(self, job: AnyJob, at: Int) -> Bool {
   if job.number == unnamed_job {
     @unnamed_writes.has(at)
   } else {
-    at <= Size.largest() and @by_job[job.number].rehearsed.contains(at)
+    at <= Size.largest() and @by_job[job.number].rehearsed.spec_has(at)
   }
 }
 
@@ -105,7 +105,7 @@ internal spec fn Jobs.has_added_rehearsal(
   self,
   earlier: Jobs,
   name: Str,
-  written: AddressSet,
+  written: SparseBitSet,
 ) -> Bool {
   has_added_name(@numbers, earlier.numbers, name)
     and (every at: Int {
@@ -152,7 +152,7 @@ internal fn Jobs.new() -> Jobs { Jobs {} }
 internal fn Jobs.has_names(self) -> Bool { not @numbers.is_empty() }
 
 // Notes that a rehearsal of this job wrote the objects at these addresses.
-internal fn Jobs.add_rehearsal(edit self, name: Str, written: AddressSet) {
+internal fn Jobs.add_rehearsal(edit self, name: Str, written: SparseBitSet) {
   claim @has_added_rehearsal(old self, name, written)
 
   job = @add_name(name)
@@ -178,7 +178,7 @@ internal fn Jobs.declared_objects(
   self,
   words: [Int],
   layout: ProofOnly<List<Object>>,
-) -> AddressSet {
+) -> SparseBitSet {
   spec heap = Memory { words, layout }
   claim if heap.is_sound() {
     every at: Int {
@@ -186,7 +186,7 @@ internal fn Jobs.declared_objects(
     }
   }
 
-  var declared = AddressSet.new(), next = 0
+  var declared = SparseBitSet.new(), next = 0
   if @declared.is_empty() { return declared }
   while next < words.size {
     invariant if heap.is_sound() {
@@ -258,17 +258,21 @@ internal fn Jobs.into_roster(take self, take groups: List<Group>, words: [Int]) 
     kind: Header.of_word(words[group.first]).kind,
   })
 
-  var kept = AddressSet.new(), by_job = take @by_job
+  var kept = SparseBitSet.new(), by_job = take @by_job
   for leader in leaders { kept.add(leader.from) }
   for edit writes in by_job { writes.rehearsed.retain(address => kept.has(address)) }
   Roster { numbers: take @numbers, by_job, leaders }
 }
 
 fn Jobs.rehearsed_by(self, job: JobNumber) -> List<Size> {
-  claim is_in_order(result)
+  claim is_rising(result, at => at)
     and every at: Size { result.has(at) == @has_rehearsed(AnyJob { number: job }, at) }
 
-  if job == unnamed_job { in_order(@unnamed_writes.list()) } else { @by_job[job].rehearsed.list() }
+  if job == unnamed_job {
+    sorted_without_repeats(@unnamed_writes.list())
+  } else {
+    @by_job[job].rehearsed.list()
+  }
 }
 
 // Returns this job's number, which is the next one if it's new.

@@ -5,7 +5,7 @@
 // a kind that's declared costs the same however many objects it has.
 
 import ./objects { Header, KindNumber }
-import ./packed { is_in_order }
+import ./rising { is_rising }
 
 internal type Label = u32
 
@@ -19,13 +19,7 @@ internal type Labels {
   // Any other object has its kind's label, if one of the jobs declared that.
   kinds: Map<KindNumber, Label>,
 }
-  claim are_in_order(@entries)
-
-spec fn are_in_order(entries: [Entry]) -> Bool {
-  every j, later in entries {
-    every i, earlier in entries { i >= j or earlier.address < later.address }
-  }
-}
+  claim is_rising(@entries, entry => entry.address)
 
 internal spec fn kind_at(words: [Int], at: Size) -> KindNumber {
   if at < words.size and 0 <= words[at] <= Int.max_value() {
@@ -65,7 +59,7 @@ internal fn Labels.of_job(
   declared: [KindNumber],
   words: ProofOnly<List<Int>>,
 ) -> Labels {
-  proved require is_in_order(rehearsed)
+  proved require is_rising(rehearsed, at => at)
   claim every at: Size {
     result.of(words, at) == Int(rehearsed.has(at) or declared.has(kind_at(words, at)))
   }
@@ -112,7 +106,7 @@ internal fn combine(left: Labels, right: Labels, words: [Int]) -> Labels {
 
     invariant left.splits_at(i, next_address(left, i, right, j))
       and right.splits_at(j, next_address(left, i, right, j))
-    invariant are_in_order(entries) and every entry in entries {
+    invariant is_rising(entries, entry => entry.address) and every entry in entries {
       entry.address < next_address(left, i, right, j)
         and pairs.get((left.of(words, entry.address), right.of(words, entry.address)))
           == entry.label

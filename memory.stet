@@ -1,6 +1,6 @@
 // What the claims mean by memory that's sound. Nothing here is compiled.
 
-import ./addresses { AddressSet }
+import ./sparse_bits { SparseBitSet }
 import ./objects { Header, Ref, no_object }
 
 internal spec data Object { start: Int, header: Header }
@@ -56,7 +56,7 @@ internal spec fn has_set_root(
     and every other: Text { other == name or roots.get(other) == earlier.get(other) }
 }
 
-internal spec fn Memory.has_starts(self, addresses: AddressSet) -> Bool {
+internal spec fn Memory.has_starts(self, addresses: SparseBitSet) -> Bool {
   every at: Int {
     if addresses.has(at) { @is_start(at) }
   }

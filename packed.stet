@@ -1,23 +1,21 @@
-// A set of addresses that takes about four bytes for each, however far apart they lie. Every job
-// has one, so bitmaps would cost the number of jobs times the heap's size.
+// A set of addresses that takes about four bytes for each, however far apart they lie. It's for
+// what a named job wrote. There may be any number of those jobs, so a SparseBitSet for each would
+// cost that number times the heap's size.
+
+import ./rising { is_rising, sorted_without_repeats }
 
 const segment_size = 1 << 32
 
-internal type PackedSet {
+internal type PackedAddresses {
   // Segment n counts its addresses from n * segment_size, and has them in order.
   segments: List<List<u32>> = [],
   // New addresses wait here, repeats and all, so that adding a few never moves the rest.
   recent: List<Size> = [],
 }
-  claim every offsets in @segments { is_rising(offsets) }
+  claim every offsets in @segments { is_rising(offsets, offset => offset) }
 
-spec fn is_rising(offsets: [u32]) -> Bool {
-  every j, later in offsets {
-    every i, earlier in offsets { i >= j or earlier < later }
-  }
-}
-
-internal spec fn PackedSet.contains(self, at: Size) -> Bool {
+// What `has` returns, in a form that claims can use of every address.
+internal spec fn PackedAddresses.spec_has(self, at: Size) -> Bool {
   @recent.has(at) or is_packed(@segments, at)
 }
 
@@ -25,16 +23,10 @@ spec fn is_packed(segments: [List<u32>], at: Size) -> Bool {
   at / segment_size < segments.size and segments[at / segment_size].has(u32(at % segment_size))
 }
 
-internal spec fn is_in_order(addresses: [Size]) -> Bool {
-  every j, later in addresses {
-    every i, earlier in addresses { i >= j or earlier < later }
-  }
-}
+internal fn PackedAddresses.new() -> PackedAddresses { PackedAddresses {} }
 
-internal fn PackedSet.new() -> PackedSet { PackedSet {} }
-
-internal fn PackedSet.has(self, address: Size) -> Bool {
-  claim result == @contains(address)
+internal fn PackedAddresses.has(self, address: Size) -> Bool {
+  claim result == @spec_has(address)
 
   if @recent.has(address) { return true }
   offsets = @segments.get(address / segment_size) else return false
@@ -42,9 +34,9 @@ internal fn PackedSet.has(self, address: Size) -> Bool {
   offsets.get(offsets.partition_point(each => each < offset)) == offset
 }
 
-internal fn PackedSet.add_all(edit self, take addresses: List<Size>) {
+internal fn PackedAddresses.add_all(edit self, take addresses: List<Size>) {
   claim every at: Size {
-    @contains(at) == ((old self).contains(at) or (old addresses).has(at))
+    @spec_has(at) == ((old self).spec_has(at) or (old addresses).has(at))
   }
 
   @recent.append(addresses)
@@ -54,13 +46,13 @@ internal fn PackedSet.add_all(edit self, take addresses: List<Size>) {
 }
 
 // Also frees the memory of the addresses that it drops.
-internal fn PackedSet.retain(edit self, is_kept: fn(Size) -> Bool) {
+internal fn PackedAddresses.retain(edit self, is_kept: fn(Size) -> Bool) {
   self = pack(@list().filter(is_kept))
 }
 
 // Returns each address once, in order.
-internal fn PackedSet.list(self) -> List<Size> {
-  claim is_in_order(result) and every at: Size { result.has(at) == @contains(at) }
+internal fn PackedAddresses.list(self) -> List<Size> {
+  claim is_rising(result, at => at) and every at: Size { result.has(at) == @spec_has(at) }
 
   var addresses = List<Size>()
   addresses.reserve(@segments.sum(offsets => offsets.size) + @recent.size)
@@ -82,21 +74,12 @@ internal fn PackedSet.list(self) -> List<Size> {
   }
 
   addresses.extend(@recent)
-  in_order(addresses)
+  sorted_without_repeats(addresses)
 }
 
-// Sorts the addresses, and drops any repeats.
-internal fn in_order(take addresses: List<Size>) -> List<Size> {
-  claim is_in_order(result) and every at: Size { result.has(at) == (old addresses).has(at) }
-
-  if not addresses.is_sorted() { addresses.sort() }
-  addresses.dedup()
-  addresses
-}
-
-fn pack(addresses: [Size]) -> PackedSet {
-  proved require is_in_order(addresses)
-  claim every at: Size { result.contains(at) == addresses.has(at) }
+fn pack(addresses: [Size]) -> PackedAddresses {
+  proved require is_rising(addresses, at => at)
+  claim every at: Size { result.spec_has(at) == addresses.has(at) }
 
   var segments = List<List<u32>>()
   for done, address in addresses {
@@ -112,5 +95,5 @@ fn pack(addresses: [Size]) -> PackedSet {
   }
 
   for edit offsets in segments { offsets.shrink_to_fit() }
-  PackedSet { segments }
+  PackedAddresses { segments }
 }

@@ -3,7 +3,7 @@ fn near_edge(choice: u8) -> Size {
   max(Int(choice) / 64 * segment_size + Int(choice) % 64 - 32, 0)
 }
 
-fn expect_just(set: PackedSet, addresses: [Size]) {
+fn expect_just(set: PackedAddresses, addresses: [Size]) {
   expect set.list() == Set.of(addresses).keys().sorted()
   for choice in 0..256 {
     address = near_edge(u8(choice))
@@ -12,7 +12,7 @@ fn expect_just(set: PackedSet, addresses: [Size]) {
 }
 
 test "a packed set agrees with a list" (batches: List<List<u8>>) {
-  var set = PackedSet.new(), added = List<Size>()
+  var set = PackedAddresses.new(), added = List<Size>()
   for batch in batches {
     addresses = batch.map(choice => near_edge(choice))
     added.extend(addresses)
@@ -25,7 +25,7 @@ test "a packed set agrees with a list" (batches: List<List<u8>>) {
 }
 
 test "a few new addresses wait, and repeats don't pile up" {
-  var set = PackedSet.new()
+  var set = PackedAddresses.new()
   evens: List<Size> = List.filled_by(800, n => 2 * n)
   set.add_all(evens)
   set.add_all([7, 2, 7])

@@ -1,7 +1,7 @@
 // One worker's view of the shared memory: a simulated page table, with copy-on-write.
 
 import bitset { BitSet }
-import ./addresses { AddressSet }
+import ./sparse_bits { SparseBitSet }
 import ./collector { Collector }
 import ./objects { word_bytes }
 
@@ -38,7 +38,7 @@ internal type Pages {
   // object, so its words alone don't say which of them are references.
   private_refs: BitSet = BitSet.new(),
   // In a rehearsal, the addresses of the objects that have been written.
-  internal written_objects: AddressSet? = none,
+  internal written_objects: SparseBitSet? = none,
 }
   claim @table.size == @shared.size.ceil_div(1 << @shift)
   // The copies reach to the end of the newest one.

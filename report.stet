@@ -1,7 +1,7 @@
 // Says which pages some workers still share, which they've copied, and why.
 
 import unicode
-import ./addresses { AddressSet }
+import ./sparse_bits { SparseBitSet }
 import ./objects { Field, Ref }
 
 // The write that made a worker copy a page. Its later writes to that page cost nothing.
@@ -65,7 +65,7 @@ internal fn Report.of(
   claim result.pages_shared == count_unwritten(pages, result.writes) and result.has_jobs == has_jobs
 
   // One bitmap of all the pages would take time by the heap's size.
-  var copied = AddressSet.new(), pages_shared = pages
+  var copied = SparseBitSet.new(), pages_shared = pages
   for done, write in writes {
     invariant every page in 0..pages { copied.has(page) == has_page(writes[..done], page) }
     invariant pages_shared == count_unwritten(pages, writes[..done])

@@ -1,13 +1,16 @@
 // What a snapshot remembers of the named jobs, so that a report can say whose object was written.
 
 import ./objects { KindNumber }
-import ./packed { PackedSet }
+import ./packed { PackedAddresses }
 
 internal type JobNumber = Size
 
 // The objects that one job wrote in rehearsal, by their addresses while loading, and the kinds that
 // it declared.
-internal data Writes { rehearsed: PackedSet = PackedSet.new(), declared: List<KindNumber> = [] }
+internal data Writes {
+  rehearsed: PackedAddresses = PackedAddresses.new(),
+  declared: List<KindNumber> = [],
+}
 
 // A group's first object, with its address before and after arranging. It stands for the whole
 // group, since they all have the same writers.

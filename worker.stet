@@ -2,7 +2,7 @@
 //
 // As in a forked process, the private objects' addresses carry on where the shared ones' end.
 
-import ./addresses { AddressSet }
+import ./sparse_bits { SparseBitSet }
 import ./collector { Collector }
 import ./memory { Memory, Object, has_added, with_object }
 import ./moves { Moves, moving_keeps_sound }
@@ -211,11 +211,11 @@ internal fn Worker.new(
 internal fn Worker.start_rehearsal(edit self) {
   claim @pages.written_objects is some(noted) and every at: Int { not noted.has(at) }
 
-  @pages.written_objects = AddressSet.new()
+  @pages.written_objects = SparseBitSet.new()
 }
 
 // Returns the addresses of those objects, and a page table for the next rehearsal.
-internal fn Worker.end_rehearsal(take self, heap: Stamp) -> (AddressSet, BlankTable) {
+internal fn Worker.end_rehearsal(take self, heap: Stamp) -> (SparseBitSet, BlankTable) {
   claim old @pages.written_objects is some(noted) and identical(result.0, noted)
 
   if @shared_stamp != heap { panic("a rehearsal's job must not replace its worker") }
