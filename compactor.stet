@@ -361,7 +361,7 @@ fn list_members(
     }
 
     invariant if is_sound { are_members(members, sorts, heap, at) }
-    invariant every member in members { member.writers == labels.of(words, member.from) }
+    invariant every member in members { member.label == labels.of(words, member.from) }
     invariant if is_sound {
       members.sum(member => Int(member.size)) == count_before(sorts, :written, at)
     }
@@ -369,8 +369,8 @@ fn list_members(
     spec before = at
     if is_written(blocks, at) {
       header = Header.of_word(words[at])
-      writers = labels.get(words, at)
-      members.push(Member { from: at, size: u32(header.size()), writers })
+      label = labels.get(words, at)
+      members.push(Member { from: at, size: u32(header.size()), label })
       at += header.size()
       proof if is_sound { count_over_run(sorts, :written, before, at) }
     } else {

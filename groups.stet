@@ -5,16 +5,16 @@ part proofs/laying_out
 import ./labels { Label }
 
 // A written object that's kept, with its address before and after arranging. Sizes are in words.
-internal data Member { from: Size, to: Size = 0, size: u32, writers: Label }
+internal data Member { from: Size, to: Size = 0, size: u32, label: Label }
 
-// The stretch of the arranged heap whose objects have just these writers. `first` is where the
-// earliest of them was loaded.
-internal data Group { writers: Label, first: Size, start: Size = 0, size: Size = 0 }
+// The stretch of the arranged heap whose objects have this label, and so the same writers. `first`
+// is where the earliest of them was loaded.
+internal data Group { label: Label, first: Size, start: Size = 0, size: Size = 0 }
 
 internal spec fn Member.covers(self, new: Int) -> Bool { @to <= new < @to + @size }
 
 // True if the members fill start..end without overlapping, and any that's between two with the
-// same writers has those writers too.
+// same label has that label too.
 internal spec fn is_laid_out(members: [Member], start: Int, end: Int) -> Bool {
   (every member in members { start <= member.to and member.to + member.size <= end })
     and (every new in start..end { is_covered(members, new) })
@@ -22,14 +22,14 @@ internal spec fn is_laid_out(members: [Member], start: Int, end: Int) -> Bool {
       every i, earlier in members {
         i >= j
           or earlier.to + earlier.size <= later.to
-          or (earlier.writers != later.writers and later.to + later.size <= earlier.to)
+          or (earlier.label != later.label and later.to + later.size <= earlier.to)
       }
     })
     and every a in members {
       every b in members {
         every c in members {
-          if a.writers == c.writers and a.to < b.to + b.size and b.to < c.to + c.size {
-            b.writers == a.writers
+          if a.label == c.label and a.to < b.to + b.size and b.to < c.to + c.size {
+            b.label == a.label
           }
         }
       }
@@ -45,7 +45,7 @@ internal spec fn are_same_members(members: [Member], earlier: [Member]) -> Bool 
   members.size == earlier.size and every i, member in members {
     member.from == earlier[i].from
       and member.size == earlier[i].size
-      and member.writers == earlier[i].writers
+      and member.label == earlier[i].label
   }
 }
 
@@ -63,16 +63,16 @@ internal fn lay_out(edit members: [Member], start: Size) -> List<Group> {
   for done, edit member in members {
     invariant are_same_members(members, filled)
     invariant every i, each in members {
-      each.to == filled[i].to + if i < done { groups[positions[each.writers]].start } else { 0 }
+      each.to == filled[i].to + if i < done { groups[positions[each.label]].start } else { 0 }
     }
 
-    member.to += groups[positions[member.writers]].start
+    member.to += groups[positions[member.label]].start
   }
 
   prove every group in groups {
     every new in group.start..group.start + group.size { is_covered(members, new) }
   } by {
-    prove is_filled(filled, filled.size, group.writers, new - group.start)
+    prove is_filled(filled, filled.size, group.label, new - group.start)
   }
 
   prove every new in start..end { is_covered(members, new) }
@@ -92,9 +92,9 @@ fn fill_groups(edit members: [Member], edit groups: List<Group>, edit positions:
       and has_filled(members, done, groups, positions)
     invariant groups.sum(group => group.size) == (old members)[..done].sum(each => Int(each.size))
 
-    position: Size = positions.get_or_insert(member.writers, groups.size)
+    position: Size = positions.get_or_insert(member.label, groups.size)
     if position == groups.size {
-      groups.push(Group { writers: member.writers, first: member.from })
+      groups.push(Group { label: member.label, first: member.from })
     }
 
     member.to = groups[position].size

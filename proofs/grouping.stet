@@ -70,7 +70,7 @@ spec fn is_grouping(members: [Member], sorts: [Sort], written_start: Int, heap: 
 spec fn have_writers(members: [Member], heap: Memory, jobs: Jobs) -> Bool {
   (every member in members { member.from < heap.layout.size }) and every a in members {
     every b in members {
-      (a.writers == b.writers) == jobs.have_same_writers(heap.layout[a.from], heap.layout[b.from])
+      (a.label == b.label) == jobs.have_same_writers(heap.layout[a.from], heap.layout[b.from])
     }
   }
 }

@@ -2,9 +2,9 @@
 
 part of groups
 
-spec fn is_filled(members: [Member], count: Int, writers: Label, offset: Int) -> Bool {
+spec fn is_filled(members: [Member], count: Int, label: Label, offset: Int) -> Bool {
   any i, member in members {
-    i < count and member.writers == writers and member.covers(offset)
+    i < count and member.label == label and member.covers(offset)
   }
 }
 
@@ -19,21 +19,19 @@ spec fn has_filled(
   groups: [Group],
   positions: Map<Label, Size>,
 ) -> Bool {
-  (every writers, n in positions { n < groups.size and groups[n].writers == writers })
-    and (every n, group in groups { positions.get(group.writers) == n })
+  (every label, n in positions { n < groups.size and groups[n].label == label })
+    and (every n, group in groups { positions.get(group.label) == n })
     and (every i, member in members {
       i >= count
-        or (positions.get(member.writers) is some(n) and member.to + member.size <= groups[n].size)
+        or (positions.get(member.label) is some(n) and member.to + member.size <= groups[n].size)
     })
     and (every j, later in members {
       every i, earlier in members {
-        if i < j < count and earlier.writers == later.writers {
-          earlier.to + earlier.size <= later.to
-        }
+        if i < j < count and earlier.label == later.label { earlier.to + earlier.size <= later.to }
       }
     })
     and every group in groups {
-      every offset in 0..group.size { is_filled(members, count, group.writers, offset) }
+      every offset in 0..group.size { is_filled(members, count, group.label, offset) }
     }
 }
 
@@ -41,7 +39,7 @@ spec fn has_lined_up(groups: [Group], earlier: [Group], count: Int, start: Int, 
   groups.size == earlier.size
     and start <= end
     and (every n, group in groups {
-      group.writers == earlier[n].writers and group.size == earlier[n].size
+      group.label == earlier[n].label and group.size == earlier[n].size
     })
     and (every n, group in groups {
       n >= count or (start <= group.start and group.start + group.size <= end)
