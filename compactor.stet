@@ -101,9 +101,7 @@ internal fn compact(
   loaded_size = words.size
   var blocks = List.filled(loaded_size.ceil_div(64), Block {})
   mark_reachable(roots, words, edit blocks, layout)
-  mark_written(jobs.unnamed_writes, words, edit blocks, layout)
-  mark_written(jobs.named_writes, words, edit blocks, layout)
-  mark_written(jobs.declared_objects(words, layout), words, edit blocks, layout)
+  jobs.visit_written(words, layout, written => mark_written(written, words, edit blocks, layout))
   prove if is_sound {
     is_marking(sorts_of(blocks), heap, [], []) and marks_written(sorts_of(blocks), heap, jobs)
   }

@@ -390,7 +390,7 @@ pub fn Snapshot.fork(edit self) -> Worker {
 // Clones a worker for a job that was rehearsed or declared, or for no job if the name is empty. The
 // job only shows in reports, so the worker can still read and write anything.
 pub fn Snapshot.fork_for(edit self, job_name: Str) -> Worker fails Problem {
-  claim succeeds == (job_name.is_empty() or @roster.numbers.has(job_name))
+  claim succeeds == (job_name.is_empty() or @roster.jobs.has(job_name))
   claim if fails { identical(self, old self) }
   claim identical(@image, old @image) and identical(@roster, old @roster)
   claim if succeeds {
@@ -406,9 +406,9 @@ pub fn Snapshot.fork_for(edit self, job_name: Str) -> Worker fails Problem {
   }
 
   if job_name.is_empty() { return @fork() }
-  number: Size = @roster.numbers.get(job_name) else fail :unknown_job
+  position: Size = @roster.jobs.position(job_name) else fail :unknown_job
   @worker_count += 1
-  Worker.new(@image, @worker_count, Job { name: job_name, number, roster: @roster })
+  Worker.new(@image, @worker_count, Job { name: job_name, position, roster: @roster })
 }
 
 // Reports on these workers together.

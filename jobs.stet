@@ -6,72 +6,71 @@ import ./groups { Group }
 import ./labels { Labels, combine, kind_at }
 import ./memory { Memory, Object }
 import ./objects { Header, KindNumber }
-import ./rising { is_rising, sorted_without_repeats }
-import ./roster { JobNumber, Leader, Roster, Writes }
+import ./packed { PackedAddresses }
+import ./rising { sorted_without_repeats }
+import ./roster { Leader, Roster }
+import ./sparse_bits { SparseBitSet }
 
-const unnamed_job = 0
+// The objects that a job wrote in rehearsal, by their addresses while loading, and the kinds that
+// it declared.
+internal data NamedJob {
+  rehearsed: PackedAddresses = PackedAddresses.new(),
+  declared: List<KindNumber> = [],
+}
 
-// A job in a claim, whose number has no limit.
-internal spec data AnyJob { number: Int }
+// The same, for all that's rehearsed or declared with no name. There's only one such job, so it can
+// have a bitmap, which is quicker, and smaller if it writes much of the heap.
+internal data UnnamedJob {
+  rehearsed: SparseBitSet = SparseBitSet.new(),
+  declared: List<KindNumber> = [],
+}
 
 internal type Jobs {
-  // The named jobs, counted from 1.
-  internal readonly numbers: Map<Text, JobNumber> = Map(),
-  by_job: List<Writes> = [Writes {}],
-  // The addresses of the objects that rehearsals with no name have written. They're left out of
-  // `by_job`, so a heap that names no job needs only this bitmap.
-  internal readonly unnamed_writes: SparseBitSet = SparseBitSet.new(),
-  // The objects that any other rehearsal has written, and the kinds that any job has declared.
-  internal readonly named_writes: SparseBitSet = SparseBitSet.new(),
-  declared: BitSet = BitSet.new(),
+  internal readonly unnamed: UnnamedJob = UnnamedJob {},
+  internal readonly named: Map<Text, NamedJob> = Map(),
+  // These totals let arranging find the written objects without asking each job.
+  rehearsed_by_named: SparseBitSet = SparseBitSet.new(),
+  declared_by_any: BitSet = BitSet.new(),
 }
-  claim @by_job.size == @numbers.size + 1
+  claim not @named.has("")
   // The totals agree with what each job has.
-  claim every writes in @by_job {
-    every at: Size { @named_writes.has(at) or not writes.rehearsed.spec_has(at) }
+  claim every _, job in @named {
+    every at: Size {
+      @rehearsed_by_named.has(at) or not job.rehearsed.spec_has(at)
+    }
   }
   claim every kind: KindNumber {
-    @declared.has(kind) == any writes in @by_job { writes.declared.has(kind) }
+    @declared_by_any.has(kind)
+      == (@unnamed.declared.has(kind) or any _, job in @named { job.declared.has(kind) })
   }
-  claim if @numbers.is_empty() {
-    every at: Int { not @named_writes.has(at) }
-  }
-  // No two names have one number, and none has the unnamed job's.
-  claim every _, number in @numbers { 1 <= number <= @numbers.size }
-  claim every name, number in @numbers {
-    every other, other_number in @numbers { name == other or number != other_number }
+  claim if @named.is_empty() {
+    every at: Int { not @rehearsed_by_named.has(at) }
   }
 
-// True if this is the job of that name. A name that's unknown has none.
-internal spec fn Jobs.is_named(self, job: AnyJob, name: Str) -> Bool {
-  if name.is_empty() { job.number == unnamed_job } else { @numbers.get(name) == job.number }
+// In these, the empty name is the unnamed job's, and an unknown name's job has done nothing.
+internal spec fn Jobs.has_rehearsed(self, name: Str, at: Size) -> Bool {
+  job = @named.get(name) else return name.is_empty() and @unnamed.rehearsed.has(at)
+  job.rehearsed.spec_has(at)
 }
 
-internal spec fn Jobs.has_rehearsed(self, job: AnyJob, at: Int) -> Bool {
-  if not (0 <= at <= Int.max_value() and 0 <= job.number < @by_job.size) { return false }
-  if job.number == unnamed_job {
-    @unnamed_writes.has(at)
-  } else {
-    at <= Size.largest() and @by_job[job.number].rehearsed.spec_has(at)
-  }
+internal spec fn Jobs.has_declared(self, name: Str, kind: KindNumber) -> Bool {
+  job = @named.get(name) else return name.is_empty() and @unnamed.declared.has(kind)
+  job.declared.has(kind)
 }
 
-internal spec fn Jobs.has_declared(self, job: AnyJob, kind: KindNumber) -> Bool {
-  0 <= job.number < @by_job.size and @by_job[job.number].declared.has(kind)
-}
-
-internal spec fn Jobs.writes(self, job: AnyJob, object: Object) -> Bool {
+internal spec fn Jobs.is_writer(self, name: Str, object: Object) -> Bool {
   // What any job writes is never taken for quiet.
   claim if result { @is_written(object) }
 
-  @has_rehearsed(job, object.start) or @has_declared(job, object.header.kind)
+  (0 <= object.start <= Size.largest() and @has_rehearsed(name, object.start))
+    or @has_declared(name, object.header.kind)
 }
 
 internal spec fn Jobs.is_rehearsed(self, at: Int) -> Bool {
-  0 <= at <= Int.max_value() and (@unnamed_writes.has(at) or @named_writes.has(at))
+  0 <= at <= Int.max_value() and (@unnamed.rehearsed.has(at) or @rehearsed_by_named.has(at))
 }
 
-internal spec fn Jobs.is_declared(self, kind: KindNumber) -> Bool { @declared.has(kind) }
+internal spec fn Jobs.is_declared(self, kind: KindNumber) -> Bool { @declared_by_any.has(kind) }
 
 internal spec fn Jobs.is_written(self, object: Object) -> Bool {
   @is_rehearsed(object.start) or @is_declared(object.header.kind)
@@ -79,24 +78,19 @@ internal spec fn Jobs.is_written(self, object: Object) -> Bool {
 
 // True if each address that a rehearsal wrote is an object's.
 internal spec fn Jobs.are_sound(self, heap: Memory) -> Bool {
-  heap.has_starts(@unnamed_writes) and heap.has_starts(@named_writes)
+  heap.has_starts(@unnamed.rehearsed) and heap.has_starts(@rehearsed_by_named)
 }
 
 internal spec fn Jobs.have_same_writers(self, a: Object, b: Object) -> Bool {
   opaque
 
-  every job: AnyJob { @writes(job, a) == @writes(job, b) }
+  every name: Text { @is_writer(name, a) == @is_writer(name, b) }
 }
 
-// True if the known names are the earlier ones, with the numbers that they had, and this one.
-spec fn has_added_name(
-  numbers: Map<Text, JobNumber>,
-  earlier: Map<Text, JobNumber>,
-  name: Str,
-) -> Bool {
-  (name.is_empty() or numbers.has(name)) and every other: Text {
-    numbers.get(other) == earlier.get(other)
-      or (other == name and not name.is_empty() and not earlier.has(name))
+// True if the known names are the earlier ones and this one.
+spec fn Jobs.has_added_name(self, earlier: Jobs, name: Str) -> Bool {
+  every other: Text {
+    @named.has(other) == (earlier.named.has(other) or (other == name and not name.is_empty()))
   }
 }
 
@@ -107,18 +101,18 @@ internal spec fn Jobs.has_added_rehearsal(
   name: Str,
   written: SparseBitSet,
 ) -> Bool {
-  has_added_name(@numbers, earlier.numbers, name)
+  @has_added_name(earlier, name)
     and (every at: Int {
       @is_rehearsed(at) == (earlier.is_rehearsed(at) or written.has(at))
     })
-    and (every job: AnyJob {
+    and (every job: Text {
       every at: Size {
         @has_rehearsed(job, at)
-          == (earlier.has_rehearsed(job, at) or (@is_named(job, name) and written.has(at)))
+          == (earlier.has_rehearsed(job, at) or (job == name and written.has(at)))
       }
     })
-    and identical(@declared, earlier.declared)
-    and every job: AnyJob {
+    and identical(@declared_by_any, earlier.declared_by_any)
+    and every job: Text {
       every kind: KindNumber { @has_declared(job, kind) == earlier.has_declared(job, kind) }
     }
 }
@@ -130,37 +124,36 @@ internal spec fn Jobs.has_added_declaration(
   name: Str,
   kind: KindNumber,
 ) -> Bool {
-  has_added_name(@numbers, earlier.numbers, name)
+  @has_added_name(earlier, name)
     and (every each: KindNumber {
       @is_declared(each) == (earlier.is_declared(each) or each == kind)
     })
-    and (every job: AnyJob {
+    and (every job: Text {
       every each: KindNumber {
         @has_declared(job, each)
-          == (earlier.has_declared(job, each) or (@is_named(job, name) and each == kind))
+          == (earlier.has_declared(job, each) or (job == name and each == kind))
       }
     })
-    and identical(@unnamed_writes, earlier.unnamed_writes)
-    and identical(@named_writes, earlier.named_writes)
-    and every job: AnyJob {
+    and identical(@unnamed.rehearsed, earlier.unnamed.rehearsed)
+    and identical(@rehearsed_by_named, earlier.rehearsed_by_named)
+    and every job: Text {
       every at: Size { @has_rehearsed(job, at) == earlier.has_rehearsed(job, at) }
     }
 }
 
 internal fn Jobs.new() -> Jobs { Jobs {} }
 
-internal fn Jobs.has_names(self) -> Bool { not @numbers.is_empty() }
+internal fn Jobs.has_names(self) -> Bool { not @named.is_empty() }
 
 // Notes that a rehearsal of this job wrote the objects at these addresses.
 internal fn Jobs.add_rehearsal(edit self, name: Str, written: SparseBitSet) {
   claim @has_added_rehearsal(old self, name, written)
 
-  job = @add_name(name)
-  if job == unnamed_job {
-    @unnamed_writes.add_all(written)
+  if name.is_empty() {
+    @unnamed.rehearsed.add_all(written)
   } else {
-    @named_writes.add_all(written)
-    @by_job[job].rehearsed.add_all(written.list())
+    @rehearsed_by_named.add_all(written)
+    @named.get_or_insert(name, NamedJob {}).rehearsed.add_all(written.list())
   }
 }
 
@@ -168,17 +161,29 @@ internal fn Jobs.add_rehearsal(edit self, name: Str, written: SparseBitSet) {
 internal fn Jobs.declare(edit self, name: Str, kind: KindNumber) {
   claim @has_added_declaration(old self, name, kind)
 
-  job = @add_name(name)
-  @declared.add(kind)
-  @by_job[job].declared.push_unique(kind)
+  @declared_by_any.add(kind)
+  if name.is_empty() {
+    @unnamed.declared.push_unique(kind)
+  } else {
+    @named.get_or_insert(name, NamedJob {}).declared.push_unique(kind)
+  }
 }
 
-// Returns the addresses of the objects whose kinds have been declared.
-internal fn Jobs.declared_objects(
+// Passes `visit` some sets that together have the addresses of just the written objects. Joining
+// them into one would take more memory.
+internal inline fn Jobs.visit_written(
   self,
   words: [Int],
   layout: ProofOnly<List<Object>>,
-) -> SparseBitSet {
+  visit: fn(SparseBitSet),
+) {
+  visit(@unnamed.rehearsed)
+  visit(@rehearsed_by_named)
+  visit(@declared_objects(words, layout))
+}
+
+// Returns the addresses of the objects whose kinds have been declared.
+fn Jobs.declared_objects(self, words: [Int], layout: ProofOnly<List<Object>>) -> SparseBitSet {
   spec heap = Memory { words, layout }
   claim if heap.is_sound() {
     every at: Int {
@@ -187,7 +192,7 @@ internal fn Jobs.declared_objects(
   }
 
   var declared = SparseBitSet.new(), next = 0
-  if @declared.is_empty() { return declared }
+  if @declared_by_any.is_empty() { return declared }
   while next < words.size {
     invariant if heap.is_sound() {
       (heap.is_start(next) or next == words.size) and every at: Int {
@@ -197,7 +202,7 @@ internal fn Jobs.declared_objects(
     }
 
     header = Header.of_word(words[next])
-    if @declared.has(header.kind) { declared.add(next) }
+    if @declared_by_any.has(header.kind) { declared.add(next) }
     next += header.size()
   }
 
@@ -217,37 +222,64 @@ internal fn Jobs.labels(self, words: [Int], layout: ProofOnly<List<Object>>) -> 
     }
   }
 
-  @labels_among(0, @by_job.size, words)
+  refine(labels_of_unnamed(@unnamed, proof_only(words)), @named, 0, @named.size, words)
 }
 
-spec fn Jobs.writes_at(self, job: AnyJob, words: [Int], at: Size) -> Bool {
-  @has_rehearsed(job, at) or @has_declared(job, kind_at(words, at))
+spec fn is_writer_of(job: NamedJob, words: [Int], at: Size) -> Bool {
+  job.rehearsed.spec_has(at) or job.declared.has(kind_at(words, at))
 }
 
 // True if each job in first..end writes both of these objects, or neither.
-spec fn Jobs.are_alike(self, first: Int, end: Int, words: [Int], a: Size, b: Size) -> Bool {
-  every job: AnyJob {
-    if first <= job.number < end { @writes_at(job, words, a) == @writes_at(job, words, b) }
+spec fn are_alike(
+  jobs: Map<Text, NamedJob>,
+  first: Int,
+  end: Int,
+  words: [Int],
+  a: Size,
+  b: Size,
+) -> Bool {
+  every n in 0..jobs.size {
+    if first <= n < end {
+      is_writer_of(jobs.value_at(n), words, a) == is_writer_of(jobs.value_at(n), words, b)
+    }
   }
 }
 
-// The same, going by just the jobs in first..end. Halving them means that a write is visited once
-// for each level, and not once for each job.
-fn Jobs.labels_among(self, first: JobNumber, end: JobNumber, words: [Int]) -> Labels {
-  require first < end <= @by_job.size
+// Returns labels that tell two objects apart if these do, or if one of the jobs in first..end
+// writes just one of the two. Halving the jobs means that a write is visited once for each level,
+// and not once for each job.
+fn refine(
+  take labels: Labels,
+  jobs: Map<Text, NamedJob>,
+  first: Size,
+  end: Size,
+  words: [Int],
+) -> Labels {
+  require first <= end <= jobs.size
   decreases end - first
   claim every a: Size {
     every b: Size {
-      (result.of(words, a) == result.of(words, b)) == @are_alike(first, end, words, a, b)
+      (result.of(words, a) == result.of(words, b))
+        == ((old labels).of(words, a) == (old labels).of(words, b)
+          and are_alike(jobs, first, end, words, a, b))
     }
   }
 
-  if end - first == 1 {
-    return Labels.of_job(@rehearsed_by(first), @by_job[first].declared, proof_only(words))
-  }
+  if first == end { return labels }
+  middle = (first + end - 1) / 2
+  combine(
+    refine(labels, jobs, first, middle, words),
+    refine(labels_of_named(jobs.value_at(middle), proof_only(words)), jobs, middle + 1, end, words),
+    words,
+  )
+}
 
-  middle = (first + end) / 2
-  combine(@labels_among(first, middle, words), @labels_among(middle, end, words), words)
+fn labels_of_named(job: NamedJob, words: ProofOnly<List<Int>>) -> Labels {
+  Labels.of_job(job.rehearsed.list(), job.declared, words)
+}
+
+fn labels_of_unnamed(job: UnnamedJob, words: ProofOnly<List<Int>>) -> Labels {
+  Labels.of_job(sorted_without_repeats(job.rehearsed.list()), job.declared, words)
 }
 
 // Keeps just what reports need, given the groups and the words as they were loaded.
@@ -258,27 +290,8 @@ internal fn Jobs.into_roster(take self, take groups: List<Group>, words: [Int]) 
     kind: Header.of_word(words[group.first]).kind,
   })
 
-  var kept = SparseBitSet.new(), by_job = take @by_job
+  var kept = SparseBitSet.new(), named = take @named
   for leader in leaders { kept.add(leader.from) }
-  for edit writes in by_job { writes.rehearsed.retain(address => kept.has(address)) }
-  Roster { numbers: take @numbers, by_job, leaders }
-}
-
-fn Jobs.rehearsed_by(self, job: JobNumber) -> List<Size> {
-  claim is_rising(result, at => at)
-    and every at: Size { result.has(at) == @has_rehearsed(AnyJob { number: job }, at) }
-
-  if job == unnamed_job {
-    sorted_without_repeats(@unnamed_writes.list())
-  } else {
-    @by_job[job].rehearsed.list()
-  }
-}
-
-// Returns this job's number, which is the next one if it's new.
-fn Jobs.add_name(edit self, name: Str) -> JobNumber {
-  if name.is_empty() { return unnamed_job }
-  number: JobNumber = @numbers.get_or_insert(name, @by_job.size)
-  if number == @by_job.size { @by_job.push(Writes {}) }
-  number
+  for _, edit job in named { job.rehearsed.retain(address => kept.has(address)) }
+  Roster { jobs: named, leaders }
 }

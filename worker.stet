@@ -471,7 +471,7 @@ internal fn Worker.copying_writes(self, position: Size) -> List<CopyingWrite> {
       field: header.field_at(fault.address - fault.object),
       was_rehearsed,
       job: @job?.name,
-      is_for_other_job: was_rehearsed and @job is some(job) and not job.writes(fault.object),
+      is_for_other_job: was_rehearsed and @job is some(job) and not job.is_writer_of(fault.object),
     }
   })
 }
