@@ -9,6 +9,7 @@
 
 part proofs/grouping, proofs/marking, proofs/moving, proofs/planning
 
+import ./writers { label_by_writers }
 import ./sparse_bits { SparseBitSet, chunk_size }
 import ./groups { Member, MemberIndex, are_same_members, is_covered, is_laid_out, lay_out }
 import ./jobs { Jobs }
@@ -124,7 +125,7 @@ internal fn compact(
   prove if is_sound { have_writers(grouped.members, heap, jobs) }
 
   // This frees most of what the jobs hold before moving, which is when memory peaks.
-  roster = jobs.into_roster(groups, words)
+  roster = Roster.new(jobs, groups, words)
   move_objects(edit words, blocks, grouped, written_start, end, layout)
   mend_roots(edit roots, blocks, grouped, proof_only(written_start))
 
@@ -351,7 +352,7 @@ fn list_members(
       and result.sum(member => Int(member.size)) == count_before(sorts, :written, sorts.size)
   }
 
-  labels = jobs.labels(words, layout)
+  labels = label_by_writers(jobs, words, layout)
   var members = List<Member>(), at = 0
   while at < words.size {
     invariant if is_sound {
