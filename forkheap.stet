@@ -5,13 +5,14 @@ pub module
 import clock { random_id }
 import ./compactor { Arrangement }
 import ./jobs { Jobs }
-import ./lendable { Lendable, Words, has_empty_stand_in, read_words, set_word }
+import ./lendable { Lendable }
 import ./memory { Memory, Object, has_added, has_set_root, with_object }
 import ./moves { Moves }
 import ./objects { Header, KindNumber, Stamp, append_object, no_object, word_bytes }
 import ./pages { BlankTable, page_shift }
 import ./report { has_page }
 import ./roster { Job, Roster }
+import ./words { Words }
 import ./worker { Image }
 
 pub type Worker = worker.Worker
@@ -36,7 +37,7 @@ pub type Kind { heap: u64, number: KindNumber }
 pub unique type Heap {
   pub readonly page_size: PageSize,
   stamp: Stamp,
-  words: Words = Lendable.of([]),
+  words: Words = Words.new(),
   layout: ProofOnly<List<Object>> = proof_only([]),
   roots: Lendable<Map<Text, Size>> = Lendable.of(Map()),
   kind_names: Lendable<List<Text>> = Lendable.of([]),
@@ -44,7 +45,7 @@ pub unique type Heap {
   worker_count: Size = 0,
   spare_table: BlankTable? = none,
 }
-  claim @kind_names.view().size <= max_kinds and has_empty_stand_in(@words)
+  claim @kind_names.view().size <= max_kinds
   claim every pub method { @stamp == old @stamp and @worker_count >= old @worker_count }
   // A call leaves alone whatever it isn't for.
   claim every pub method {
@@ -152,7 +153,7 @@ pub fn Heap.number(self, object: Ref, index: Int) -> Int fails Problem {
     result == @words.view()[object.address + 1 + @ref_count(object) + index]
   }
 
-  @read_field(object, :number(index))
+  @find_field(object, :number(index), (words, at) => words[at])
 }
 
 pub fn Heap.set_number(edit self, object: Ref, index: Int, value: Int) fails Problem {
@@ -166,7 +167,7 @@ pub fn Heap.set_number(edit self, object: Ref, index: Int, value: Int) fails Pro
   claim if (old self).is_sound() and @is_genuine(object) { @is_sound() }
 
   at = @address_of_field(object, :number(index))
-  set_word(edit @words, at, value)
+  @words.set(at, value)
 }
 
 // Returns none if the field is empty.
@@ -180,7 +181,7 @@ pub fn Heap.ref(self, object: Ref, index: Int) -> Ref? fails Problem {
     @accepts(result) and @is_genuine(result)
   }
 
-  word = @read_field(object, :ref(index))
+  word = @find_field(object, :ref(index), (words, at) => words[at])
   if word == no_object { none } else { @ref_to(word) }
 }
 
@@ -197,7 +198,7 @@ pub fn Heap.set_ref(edit self, object: Ref, index: Int, target: Ref?) fails Prob
 
   at = @address_of_field(object, :ref(index))
   word = if target is some(ref) { ref.address_under(@stamp) } else { no_object }
-  set_word(edit @words, at, word)
+  @words.set(at, word)
 }
 
 pub fn Heap.root(self, name: Str) -> Ref? {
@@ -334,7 +335,7 @@ pub fn Heap.arrange(take self) -> Snapshot {
 // Workers share the heap's own memory, and not a copy of it.
 fn Heap.lend(edit self, stamp: Stamp, written_start: Size) -> Image {
   Image {
-    words: @words.lend([]),
+    words: @words.lend(),
     layout: @layout,
     shift: page_shift(@page_size),
     stamp,
@@ -347,8 +348,8 @@ fn Heap.lend(edit self, stamp: Stamp, written_start: Size) -> Image {
 fn Heap.ref_to(self, address: Size) -> Ref { Ref { address, stamp: @stamp } }
 
 fn Heap.header_of(self, object: Ref) -> Header fails Problem {
-  at = object.address_under(@stamp)
-  Header.of_word(read_words(@words, at, words => words[at]))
+  start = object.address_under(@stamp)
+  Header.of_word(@words.read(start, words => words[start]))
 }
 
 inline fn Heap.address_of_field(self, object: Ref, field: Field) -> Int fails Problem {
@@ -357,17 +358,15 @@ inline fn Heap.address_of_field(self, object: Ref, field: Field) -> Int fails Pr
     result != object.address and @layout[result].start == object.address
   }
 
-  at = object.address_under(@stamp)
-  read_words(@words, at, words => find_field(words, at, field))
+  @find_field(object, field, (_, at) => at)
 }
 
-inline fn Heap.read_field(self, object: Ref, field: Field) -> Int fails Problem {
-  at = object.address_under(@stamp)
-  read_words(@words, at, words => words[find_field(words, at, field)])
-}
-
-inline fn find_field(words: [Int], object: Size, field: Field) -> Int fails Problem {
-  object + Header.of_word(words[object]).offset_of(field)
+// Passes all of the words and the field's address to `reader`. Reading there, and not afterward,
+// means that a call tests just once whether the words are lent.
+inline fn Heap.find_field(self, object: Ref, field: Field, reader: fn([Int], Int) -> Int) -> Int
+    fails Problem {
+  start = object.address_under(@stamp)
+  @words.read(start, words => reader(words, start + Header.of_word(words[start]).offset_of(field)))
 }
 
 // An arranged heap, which never changes. Its memory lasts until it and all its workers are dropped.
