@@ -43,6 +43,8 @@ pub unique type Heap {
   kind_names: Lendable<List<Text>> = Lendable.of([]),
   jobs: Jobs = Jobs.new(),
   worker_count: Size = 0,
+  // The last rehearsal's page table, wiped for the next to use. Making a new one would take time by
+  // the heap's size.
   spare_table: BlankTable? = none,
 }
   claim @kind_names.view().size <= max_kinds
@@ -236,7 +238,7 @@ pub fn Heap.rehearse<E>(edit self, job: fn(edit Worker) fails E, job_name: Str =
   claim @memory() == (old self).memory() and identical(@roots.view(), (old @roots).view())
 
   // It adds what its worker noted to this job's objects and no other's, even if the job fails.
-  claim any Worker.end_rehearsal returned (noted, _) {
+  claim any Worker.end_rehearsal returned noted {
     @jobs.has_added_rehearsal(old @jobs, job_name, noted)
       and if (old self).is_sound() and @memory().has_starts(noted) { @is_sound() }
   }
@@ -272,9 +274,11 @@ pub fn Heap.rehearse<E>(edit self, job: fn(edit Worker) fails E, job_name: Str =
   stand_in.start_rehearsal()
   var failure: E? = none
   job(edit stand_in) catch e { failure = e }
-  (written, blank) = stand_in.end_rehearsal(@stamp)
+  written = stand_in.end_rehearsal(@stamp)
+
+  // This frees the copied pages, so it comes before the job's record grows.
+  @spare_table = stand_in.into_blank_table()
   @jobs.add_rehearsal(job_name, written)
-  @spare_table = blank
   if take failure is some(e) { fail e }
 }
 
@@ -382,8 +386,7 @@ pub fn Snapshot.fork(edit self) -> Worker {
   // No earlier worker's writes show in it.
   claim result.starts_from(@image) and result.job is none
 
-  @worker_count += 1
-  Worker.new(@image, @worker_count)
+  @next_worker(none)
 }
 
 // Clones a worker for a job that was rehearsed or declared, or for no job if the name is empty. The
@@ -406,8 +409,12 @@ pub fn Snapshot.fork_for(edit self, job_name: Str) -> Worker fails Problem {
 
   if job_name.is_empty() { return @fork() }
   position: Size = @roster.jobs.position(job_name) else fail :unknown_job
+  @next_worker(Job { name: job_name, position, roster: @roster })
+}
+
+fn Snapshot.next_worker(edit self, take job: Job?) -> Worker {
   @worker_count += 1
-  Worker.new(@image, @worker_count, Job { name: job_name, position, roster: @roster })
+  Worker.new(@image, @worker_count, job)
 }
 
 // Reports on these workers together.

@@ -66,7 +66,7 @@ pub unique type Worker {
   claim every pub method except [set_number, set_ref, start_over] {
     @pages.faults == old @pages.faults
   }
-  claim every pub method except [set_number, set_ref, start_rehearsal] {
+  claim every pub method except [set_number, set_ref, start_rehearsal, end_rehearsal] {
     identical(@pages.written_objects, old @pages.written_objects)
   }
   // Only collecting and starting over change which Refs it accepts.
@@ -182,7 +182,8 @@ internal spec fn Worker.starts_from(self, image: Image) -> Bool {
     and (@is_sound() or not image.is_sound())
 }
 
-// Each worker of one heap needs a different number.
+// Each worker of one heap needs a different number. It uses the spare page table if that still has
+// the right size.
 internal fn Worker.new(
   image: Image,
   number: Size,
@@ -214,15 +215,16 @@ internal fn Worker.start_rehearsal(edit self) {
   @pages.written_objects = SparseBitSet.new()
 }
 
-// Returns the addresses of those objects, and a page table for the next rehearsal.
-internal fn Worker.end_rehearsal(take self, heap: Stamp) -> (SparseBitSet, BlankTable) {
-  claim old @pages.written_objects is some(noted) and identical(result.0, noted)
+// Stops noting them, and returns their addresses.
+internal fn Worker.end_rehearsal(edit self, heap: Stamp) -> SparseBitSet {
+  claim old @pages.written_objects is some(noted) and identical(result, noted)
 
   if @shared_stamp != heap { panic("a rehearsal's job must not replace its worker") }
-  written =
-    @pages.written_objects.take() else panic("only a rehearsal's worker has its heap's stamp")
-  (written, (take @pages).into_blank_table())
+  @pages.written_objects.take() else panic("only a rehearsal's worker has its heap's stamp")
 }
+
+// Frees all of the worker but its page table, which another worker can then use.
+internal fn Worker.into_blank_table(take self) -> BlankTable { (take @pages).into_blank_table() }
 
 // Adds a private object with this many references, all empty, and this many numbers, all 0.
 pub fn Worker.allocate(edit self, refs: Int = 0, numbers: Int = 0) -> Ref fails Problem {
