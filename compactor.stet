@@ -7,10 +7,15 @@
 // one pass can both move the objects and mend their references, and only the written objects are
 // ever held twice.
 
-part proofs/grouping, proofs/marking, proofs/moving, proofs/planning
+part proofs/grouping, proofs/marking, proofs/moving
 
 import ./writers { label_by_writers }
 import ./sparse_bits { SparseBitSet, chunk_size }
+import ./blocks {
+  Area, Block, Sort, count_before, count_grows, count_over_run, counted_address, destination,
+  destinations_differ, has_marked, is_live, is_planned, is_written, mark_words, plan_moves,
+  prefetch_marks, skip_unwritten, sorts_of, unmarked_blocks,
+}
 import ./groups { Member, MemberIndex, are_same_members, is_covered, is_laid_out, lay_out }
 import ./jobs { Jobs }
 import ./memory { Memory, Object }
@@ -22,57 +27,8 @@ import ./roster { Roster }
 // How many cache misses to keep under way at once.
 const lookahead = 32
 
-// Describes 64 words of the heap, with a bit for each. The written words are among the live ones.
-// It also says where the block's first quiet word and its first written word will go.
-type Block { live: u64 = 0, written: u64 = 0, quiet_to: Size = 0, written_to: Size = 0 }
-  claim @written & ~@live == 0
-
-type Area { start: Size, end: Size }
-
 // The reference fields of one object that marking hasn't followed yet.
 type Unvisited { at: Size, end: Size }
-
-spec type Sort = garbage | quiet | written
-
-// What the blocks say of each word.
-spec fn sorts_of(blocks: [Block]) -> [Sort] {
-  opaque
-
-  claim result.size == 64 * blocks.size
-  claim every at, sort in result { sort == blocks[at / 64].sort(at % 64) }
-
-  range_list(0, 64 * blocks.size).map(at => blocks[at / 64].sort(at % 64))
-}
-
-spec fn Block.sort(self, bit: Int) -> Sort {
-  if has_bit(@written, bit) { :written } else if has_bit(@live, bit) { :quiet } else { :garbage }
-}
-
-spec fn count_before(sorts: [Sort], sort: Sort, end: Int) -> Int {
-  require 0 <= end <= sorts.size
-  claim 0 <= result <= end
-
-  if end == 0 {
-    0
-  } else {
-    count_before(sorts, sort, end - 1) + Int(sorts[end - 1] == sort)
-  }
-}
-
-// Where a live word should go.
-spec fn destination(sorts: [Sort], written_start: Int, at: Int) -> Int {
-  require 0 <= at < sorts.size
-
-  count_before(sorts, sorts[at], at) + if sorts[at] == :written { written_start } else { 0 }
-}
-
-spec fn is_planned(blocks: [Block], written_start: Int) -> Bool {
-  every n, block in blocks {
-    block.quiet_to == count_before(sorts_of(blocks), :quiet, 64 * n)
-      and (block.written == 0
-        or block.written_to == written_start + count_before(sorts_of(blocks), :written, 64 * n))
-  }
-}
 
 // The written objects start at the end of the heap if there are none.
 internal data Arrangement { written_start: Size, roster: Roster }
@@ -100,7 +56,7 @@ internal fn compact(
   }
 
   loaded_size = words.size
-  var blocks = List.filled(loaded_size.ceil_div(64), Block {})
+  var blocks = unmarked_blocks(loaded_size)
   mark_reachable(roots, words, edit blocks, layout)
   jobs.visit_written(words, layout, written => mark_written(written, words, edit blocks, layout))
   prove if is_sound {
@@ -191,7 +147,7 @@ fn mark_reachable(
       target = words[fields.at]
       if target == no_object { continue }
       words.prefetch(target)
-      blocks.prefetch(target >> 6)
+      prefetch_marks(blocks, target)
       queue[added % lookahead] = target
       added += 1
       spec queued = queued + [target]
@@ -289,53 +245,6 @@ inline fn mark_one_written(
   mark_words(edit blocks, address, end, are_written: true)
 }
 
-// Fills in where each block's words will go, and returns the area that the written ones fill.
-fn plan_moves(edit blocks: [Block], shift: PageShift) -> Area {
-  spec sorts = sorts_of(old blocks)
-  claim sorts_of(blocks) == sorts and is_planned(blocks, result.start)
-  claim result.start >= count_before(sorts, :quiet, sorts.size)
-  claim result.end == result.start + count_before(sorts, :written, sorts.size)
-  claim every sort in sorts {
-    sort != :written or (result.start * word_bytes) % (word_bytes << shift) == 0
-  }
-
-  var quiet_to = 0, has_written = false
-  for at, edit block in blocks {
-    invariant has_written or every earlier in blocks[..at] { earlier.written == 0 }
-
-    invariant has_written or count_before(sorts, :written, 64 * at) == 0
-    invariant quiet_to == count_before(sorts, :quiet, 64 * at)
-    invariant every n in 0..at { blocks[n].quiet_to == count_before(sorts, :quiet, 64 * n) }
-
-    proof count_in_block(old blocks, :quiet, at, 64)
-    proof count_in_block(old blocks, :written, at, 64)
-    block.quiet_to = quiet_to
-    quiet_to += block.quiet().count_ones()
-    has_written = has_written or block.written != 0
-  }
-
-  if not has_written { return Area { start: quiet_to, end: quiet_to } }
-
-  written_start = quiet_to.round_up(1 << shift)
-  var written_to = written_start
-  for at, edit block in blocks {
-    invariant every n, each in blocks {
-      each.live == (old blocks)[n].live and each.written == (old blocks)[n].written
-    }
-
-    invariant written_to == written_start + count_before(sorts, :written, 64 * at)
-    invariant every n in 0..at {
-      blocks[n].written_to == written_start + count_before(sorts, :written, 64 * n)
-    }
-
-    proof count_in_block(old blocks, :written, at, 64)
-    block.written_to = written_to
-    written_to += block.written.count_ones()
-  }
-
-  Area { start: written_start, end: written_to }
-}
-
 // Lists the written objects that are kept, in the order of loading.
 fn list_members(
   words: [Int],
@@ -373,7 +282,7 @@ fn list_members(
       at += header.size()
       proof if is_sound { count_over_run(sorts, :written, before, at) }
     } else {
-      at += if blocks[at / 64].written == 0 { 64 - at % 64 } else { 1 }
+      at = skip_unwritten(blocks, at)
       proof if is_sound { skips_no_member(sorts, heap, before, at) }
     }
   }
@@ -567,59 +476,4 @@ inline fn new_address(blocks: [Block], grouped: MemberIndex, address: Size) -> S
   } else {
     counted_address(blocks, address)
   }
-}
-
-// Where a word goes if those of its sort keep their order.
-inline fn counted_address(blocks: [Block], address: Size) -> Size {
-  claim every written_start: Int {
-    if is_planned(blocks, written_start) and sorts_of(blocks)[address] != :garbage {
-      result == destination(sorts_of(blocks), written_start, address)
-    }
-  }
-
-  block = blocks[address / 64]
-  proof count_in_block(blocks, sorts_of(blocks)[address], address / 64, address % 64)
-  earlier = bit_of(address) - 1
-  if is_written(blocks, address) {
-    block.written_to + (block.written & earlier).count_ones()
-  } else {
-    block.quiet_to + (block.quiet() & earlier).count_ones()
-  }
-}
-
-fn Block.quiet(self) -> u64 { @live & ~@written }
-
-inline fn is_written(blocks: [Block], address: Size) -> Bool {
-  blocks[address / 64].written & bit_of(address) != 0
-}
-
-inline fn is_live(blocks: [Block], address: Size) -> Bool {
-  blocks[address / 64].live & bit_of(address) != 0
-}
-
-inline fn bit_of(address: Size) -> u64 { u64(1) << (address % 64) }
-
-// Marks the words in start..end as live, a block at a time.
-inline fn mark_words(edit blocks: [Block], start: Size, end: Size, are_written: Bool) {
-  claim end <= max(start, 64 * blocks.size)
-  claim has_marked(sorts_of(blocks), sorts_of(old blocks), start, end, are_written)
-
-  var at = start
-  while at < end {
-    invariant start <= at <= max(start, min(end, 64 * blocks.size))
-    invariant has_marked(sorts_of(blocks), sorts_of(old blocks), start, at, are_written)
-
-    count = min(end - at, 64 - at % 64)
-    mask = mask_of(at % 64, count)
-    blocks[at / 64].live |= mask
-    if are_written { blocks[at / 64].written |= mask }
-    at += count
-  }
-}
-
-inline fn mask_of(first: Int, count: Int) -> u64 {
-  require first >= 0, count > 0, first + count <= 64
-  claim every bit in 0..64 { has_bit(result, bit) == (first <= bit < first + count) }
-
-  (u64.max_value() >> (64 - count)) << first
 }

@@ -51,19 +51,6 @@ spec fn start_of(layout: [Object], at: Int) -> Int {
   if 0 <= at < layout.size { layout[at].start } else { no_object }
 }
 
-spec fn has_marked(
-  sorts: [Sort],
-  earlier: [Sort],
-  start: Int,
-  end: Int,
-  are_written: Bool,
-) -> Bool {
-  sorts.size == earlier.size and every at, sort in sorts {
-    marked: Sort = if are_written or earlier[at] == :written { :written } else { :quiet }
-    sort == if start <= at < end { marked } else { earlier[at] }
-  }
-}
-
 // True if the ring buffer holds these targets, oldest first.
 spec fn is_ring(ring: [Int; lookahead], removed: Int, added: Int, queued: [Int]) -> Bool {
   removed >= 0

@@ -63,16 +63,6 @@ spec fn planned_moves(sorts: [Sort], written_start: Int, members: [Member], size
   }
 }
 
-proof fn count_over_run(sorts: [Sort], sort: Sort, start: Int, end: Int) {
-  require 0 <= start < sorts.size,
-    start <= end <= sorts.size,
-    every at in start..end { sorts[at] == sorts[start] }
-  claim every at in start..end + 1 {
-    count_before(sorts, sort, at)
-      == count_before(sorts, sort, start) + if sorts[start] == sort { at - start } else { 0 }
-  }
-}
-
 proof fn counted_plan_fits(sorts: [Sort], written_start: Int, members: [Member], heap: Memory) {
   require members.is_empty()
   require heap.is_sound(), marks_whole_objects(sorts, heap)

@@ -1,6 +1,6 @@
 // Shows that counting bits in the blocks gives each word the place that `destination` says.
 
-part of compactor
+part of blocks
 
 spec fn Block.bits(self, sort: Sort) -> u64 {
   match sort {
@@ -34,12 +34,12 @@ proof fn count_in_block(blocks: [Block], sort: Sort, n: Int, end: Int) {
   }
 }
 
-proof fn count_grows(sorts: [Sort], sort: Sort, at: Int, later: Int) {
+internal proof fn count_grows(sorts: [Sort], sort: Sort, at: Int, later: Int) {
   require 0 <= at < later <= sorts.size
   claim count_before(sorts, sort, at) + Int(sorts[at] == sort) <= count_before(sorts, sort, later)
 }
 
-proof fn destinations_differ(sorts: [Sort], written_start: Int) {
+internal proof fn destinations_differ(sorts: [Sort], written_start: Int) {
   require written_start >= count_before(sorts, :quiet, sorts.size)
 
   // A quiet word has fewer quiet words before it than there are in all.
@@ -56,5 +56,15 @@ proof fn destinations_differ(sorts: [Sort], written_start: Int) {
         destination(sorts, written_start, a) != destination(sorts, written_start, b)
       }
     }
+  }
+}
+
+internal proof fn count_over_run(sorts: [Sort], sort: Sort, start: Int, end: Int) {
+  require 0 <= start < sorts.size,
+    start <= end <= sorts.size,
+    every at in start..end { sorts[at] == sorts[start] }
+  claim every at in start..end + 1 {
+    count_before(sorts, sort, at)
+      == count_before(sorts, sort, start) + if sorts[start] == sort { at - start } else { 0 }
   }
 }
