@@ -7,28 +7,21 @@
 // one pass can both move the objects and mend their references, and only the written objects are
 // ever held twice.
 
-part proofs/grouping, proofs/marking, proofs/moving
+part proofs/grouping, proofs/moving
 
-import ./writers { label_by_writers }
-import ./sparse_bits { SparseBitSet, chunk_size }
 import ./blocks {
   Area, Block, Sort, count_before, count_grows, count_over_run, counted_address, destination,
-  destinations_differ, has_marked, is_live, is_planned, is_written, mark_words, plan_moves,
-  prefetch_marks, skip_unwritten, sorts_of, unmarked_blocks,
+  destinations_differ, is_live, is_planned, is_written, plan_moves, skip_unwritten, sorts_of,
 }
 import ./groups { Member, MemberIndex, are_same_members, is_covered, is_laid_out, lay_out }
 import ./jobs { Jobs }
+import ./marking { is_fully_marked, is_marked, mark_objects, marks_whole_objects, marks_written }
 import ./memory { Memory, Object }
 import ./moves { Moves, moving_keeps_sound }
 import ./objects { Header, no_object, word_bytes }
 import ./pages { PageShift }
 import ./roster { Roster }
-
-// How many cache misses to keep under way at once.
-const lookahead = 32
-
-// The reference fields of one object that marking hasn't followed yet.
-type Unvisited { at: Size, end: Size }
+import ./writers { label_by_writers }
 
 // The written objects start at the end of the heap if there are none.
 internal data Arrangement { written_start: Size, roster: Roster }
@@ -56,13 +49,7 @@ internal fn compact(
   }
 
   loaded_size = words.size
-  var blocks = unmarked_blocks(loaded_size)
-  mark_reachable(roots, words, edit blocks, layout)
-  jobs.visit_written(words, layout, written => mark_written(written, words, edit blocks, layout))
-  prove if is_sound {
-    is_marking(sorts_of(blocks), heap, [], []) and marks_written(sorts_of(blocks), heap, jobs)
-  }
-
+  var blocks = mark_objects(roots, words, jobs, layout)
   Area { start: written_start, end } = plan_moves(edit blocks, shift)
 
   // With no names there's just one group, and the blocks already say where its objects go.
@@ -106,143 +93,6 @@ internal fn compact(
   // Shrinking copies the list, so it's only worth the peak in memory if most of it was garbage.
   if words.size < loaded_size / 2 { words.shrink_to_fit() }
   Arrangement { written_start, roster }
-}
-
-// Marking mostly waits for memory. So each target is prefetched and put in a short queue, and only
-// looked at when its turn comes, which lets the cache misses overlap.
-fn mark_reachable(
-  roots: Map<Text, Size>,
-  words: [Int],
-  edit blocks: [Block],
-  layout: ProofOnly<List<Object>>,
-) {
-  spec heap = Memory { words, layout }
-  spec is_sound = heap.is_sound() and heap.has_roots(roots)
-  proved require 64 * blocks.size >= words.size, every sort in sorts_of(blocks) { sort == :garbage }
-  claim has_more_marked(sorts_of(blocks), sorts_of(old blocks))
-  claim every _, root in roots { is_marked(sorts_of(blocks), root) }
-  claim if is_sound { is_marking(sorts_of(blocks), heap, [], []) }
-
-  var stack = List<Unvisited>()
-  for _, root in roots {
-    invariant every name, each in roots { _rest.has(name) or is_marked(sorts_of(blocks), each) }
-    invariant if is_sound { is_marking(sorts_of(blocks), heap, stack, []) }
-
-    mark(root, words, edit blocks, edit stack, layout, proof_only([]))
-  }
-
-  var queue = [0; lookahead], added: Size = 0, removed: Size = 0
-  spec var queued: [Int] = []
-  loop {
-    invariant has_more_marked(sorts_of(blocks), sorts_of(old blocks))
-    invariant every _, root in roots { is_marked(sorts_of(blocks), root) }
-    invariant is_ring(queue, removed, added, queued)
-    invariant if is_sound { is_marking(sorts_of(blocks), heap, stack, queued) }
-
-    while added - removed < lookahead and stack.pop() is some(fields) {
-      invariant is_ring(queue, removed, added, queued)
-      invariant if is_sound { is_marking(sorts_of(blocks), heap, stack, queued) }
-
-      if fields.at + 1 < fields.end { stack.push(Unvisited { ..fields, at: fields.at + 1 }) }
-      target = words[fields.at]
-      if target == no_object { continue }
-      words.prefetch(target)
-      prefetch_marks(blocks, target)
-      queue[added % lookahead] = target
-      added += 1
-      spec queued = queued + [target]
-    }
-
-    if removed == added { return }
-    spec queued = queued[1..]
-    mark(queue[removed % lookahead], words, edit blocks, edit stack, layout, proof_only(queued))
-    removed += 1
-  }
-}
-
-inline fn mark(
-  address: Size,
-  words: [Int],
-  edit blocks: [Block],
-  edit stack: List<Unvisited>,
-  layout: ProofOnly<List<Object>>,
-  queued: ProofOnly<List<Int>>,
-) {
-  spec heap = Memory { words, layout }
-  claim has_more_marked(sorts_of(blocks), sorts_of(old blocks))
-    and is_marked(sorts_of(blocks), address)
-  claim if heap.is_sound()
-      and is_marking(sorts_of(old blocks), heap, old stack, [address] + queued) {
-    is_marking(sorts_of(blocks), heap, stack, queued)
-  }
-
-  if is_live(blocks, address) { return }
-
-  header = Header.of_word(words[address])
-  mark_words(edit blocks, address, address + header.size(), are_written: false)
-  if header.refs > 0 {
-    stack.push(Unvisited { at: address + 1, end: address + 1 + header.refs })
-  }
-}
-
-fn mark_written(
-  written: SparseBitSet,
-  words: [Int],
-  edit blocks: [Block],
-  layout: ProofOnly<List<Object>>,
-) {
-  spec heap = Memory { words, layout }
-  spec sorts = sorts_of(old blocks)
-  spec is_sound = heap.is_sound() and marks_whole_objects(sorts, heap) and heap.has_starts(written)
-  claim if is_sound {
-    every at, sort in sorts_of(blocks) {
-      sort == with_write(sorts[at], written.has(start_of(layout, at)))
-    }
-  }
-
-  for n, chunk in written.chunks {
-    invariant if is_sound {
-      every at, sort in sorts_of(blocks) {
-        start = start_of(layout, at)
-        sort == with_write(sorts[at], written.has(start) and not _rest.has(start / chunk_size))
-      }
-    }
-
-    spec so_far = sorts_of(blocks)
-    for offset in chunk.iter() {
-      invariant if is_sound { marks_whole_objects(sorts_of(blocks), heap) }
-      invariant if is_sound {
-        every at, sort in sorts_of(blocks) {
-          start = start_of(layout, at)
-          is_done = start / chunk_size == n and not _rest.has(start % chunk_size)
-          sort == with_write(so_far[at], written.has(start) and is_done)
-        }
-      }
-
-      address = n * chunk_size + offset
-      prove written.has(address) and address / chunk_size == n and address % chunk_size == offset
-      mark_one_written(address, words, edit blocks, layout)
-    }
-  }
-}
-
-inline fn mark_one_written(
-  address: Size,
-  words: [Int],
-  edit blocks: [Block],
-  layout: ProofOnly<List<Object>>,
-) {
-  spec heap = Memory { words, layout }
-  spec sorts = sorts_of(old blocks)
-  claim if heap.is_sound() and marks_whole_objects(sorts, heap) and heap.is_start(address) {
-    marks_whole_objects(sorts_of(blocks), heap) and every at, sort in sorts_of(blocks) {
-      sort == with_write(sorts[at], start_of(layout, at) == address)
-    }
-  }
-
-  if not is_live(blocks, address) { return }
-  end = address + Header.of_word(words[address]).size()
-  mark_words(edit blocks, address, end, are_written: true)
 }
 
 // Lists the written objects that are kept, in the order of loading.
@@ -303,7 +153,7 @@ fn move_objects(
   spec sorts = sorts_of(blocks)
   spec moves = planned_moves(sorts, written_start, grouped.members, old words.size)
   spec is_sound = heap.is_sound()
-    and is_marking(sorts, heap, [], [])
+    and is_fully_marked(sorts, heap)
     and is_grouping(grouped.members, sorts, written_start, heap)
   proved require end == written_start + count_before(sorts, :written, sorts.size)
   proved require words.size <= sorts.size, is_planned(blocks, written_start)

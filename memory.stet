@@ -1,7 +1,7 @@
 // What the claims mean by memory that's sound. Nothing here is compiled.
 
-import ./sparse_bits { SparseBitSet }
 import ./objects { Header, Ref, no_object }
+import ./sparse_bits { SparseBitSet }
 
 internal spec data Object { start: Int, header: Header }
 

@@ -1,9 +1,9 @@
 // One worker's view of the shared memory: a simulated page table, with copy-on-write.
 
 import bitset { BitSet }
-import ./sparse_bits { SparseBitSet }
 import ./collector { Collector }
 import ./objects { word_bytes }
+import ./sparse_bits { SparseBitSet }
 
 // In bytes, from a cache line up to the largest page that common hardware has.
 pub type PageSize = Int where 64 <= it <= 1 << 30 and it.is_power_of_two()

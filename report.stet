@@ -1,8 +1,8 @@
 // Says which pages some workers still share, which they've copied, and why.
 
 import unicode
-import ./sparse_bits { SparseBitSet }
 import ./objects { Field, Ref }
+import ./sparse_bits { SparseBitSet }
 
 // The write that made a worker copy a page. Its later writes to that page cost nothing.
 pub data CopyingWrite {

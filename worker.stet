@@ -2,7 +2,6 @@
 //
 // As in a forked process, the private objects' addresses carry on where the shared ones' end.
 
-import ./sparse_bits { SparseBitSet }
 import ./collector { Collector }
 import ./memory { Memory, Object, has_added, with_object }
 import ./moves { Moves, moving_keeps_sound }
@@ -13,6 +12,7 @@ import ./pages { BlankTable, Fault, PageShift, Pages }
 import ./report { CopyingWrite, Report, has_page }
 import ./roots { Roots }
 import ./roster { Job }
+import ./sparse_bits { SparseBitSet }
 
 // What a worker inherits from the heap.
 internal data Image {

@@ -75,12 +75,6 @@ spec fn have_writers(members: [Member], heap: Memory, jobs: Jobs) -> Bool {
   }
 }
 
-spec fn marks_written(sorts: [Sort], heap: Memory, jobs: Jobs) -> Bool {
-  heap.layout.size <= sorts.size and every at, object in heap.layout {
-    sorts[at] == :garbage or (sorts[at] == :written) == jobs.is_written(object)
-  }
-}
-
 // True if the first `count` members have their words from `waiting`, and no quiet word has changed.
 spec fn has_dealt(
   words: [Int],

@@ -1,15 +1,6 @@
 // What's true while the heap is being marked.
 
-part of compactor
-
-// All of an object's words are of one sort, and nothing past the last object is marked.
-spec fn marks_whole_objects(sorts: [Sort], heap: Memory) -> Bool {
-  sorts.size >= heap.layout.size and every at, sort in sorts {
-    if at < heap.layout.size { sorts.get(heap.layout[at].start) == sort } else { sort == :garbage }
-  }
-}
-
-spec fn is_marked(sorts: [Sort], at: Int) -> Bool { 0 <= at < sorts.size and sorts[at] != :garbage }
+part of marking
 
 // Every reference in a marked object leads to another, or else it's still on the stack or its
 // target is in the queue.
