@@ -43,9 +43,10 @@ internal type Jobs {
   }
 
 // In these, the empty name is the unnamed job's, and an unknown name's job has done nothing.
-internal spec fn Jobs.has_rehearsed(self, name: Str, at: Size) -> Bool {
+internal spec fn Jobs.has_rehearsed(self, name: Str, at: Int) -> Bool {
+  if not (0 <= at <= Int.max_value()) { return false }
   job = @named.get(name) else return name.is_empty() and @unnamed.rehearsed.has(at)
-  job.rehearsed.spec_has(at)
+  at <= Size.largest() and job.rehearsed.spec_has(at)
 }
 
 internal spec fn Jobs.has_declared(self, name: Str, kind: KindNumber) -> Bool {
@@ -57,8 +58,7 @@ internal spec fn Jobs.is_writer(self, name: Str, object: Object) -> Bool {
   // What any job writes is never taken for quiet.
   claim if result { @is_written(object) }
 
-  (0 <= object.start <= Size.largest() and @has_rehearsed(name, object.start))
-    or @has_declared(name, object.header.kind)
+  @has_rehearsed(name, object.start) or @has_declared(name, object.header.kind)
 }
 
 internal spec fn Jobs.is_rehearsed(self, at: Int) -> Bool {
@@ -80,6 +80,16 @@ internal spec fn Jobs.have_same_writers(self, a: Object, b: Object) -> Bool {
   opaque
 
   every name: Text { @is_writer(name, a) == @is_writer(name, b) }
+}
+
+// With no names, every written object has just the unnamed job for its writer.
+internal proof fn unnamed_writers_agree(jobs: Jobs) {
+  require not jobs.has_names()
+  claim every a: Object {
+    every b: Object {
+      if jobs.is_written(a) and jobs.is_written(b) { jobs.have_same_writers(a, b) }
+    }
+  }
 }
 
 // True if the known names are the earlier ones and this one.

@@ -59,7 +59,9 @@ internal fn mark_objects(
 
 // Marking mostly waits for memory. So each target is prefetched and put in a short queue, and only
 // looked at when its turn comes, which lets the cache misses overlap.
-fn mark_reachable(
+//
+// `simd` keeps this hot loop in a function of its own, with newer processors' bit instructions.
+simd fn mark_reachable(
   roots: Map<Text, Size>,
   words: [Int],
   edit blocks: [Block],

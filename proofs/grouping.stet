@@ -1,7 +1,7 @@
 // Shows that sending each member to its group moves the written objects whole, and puts those with
 // the same writers side by side.
 
-part of compactor
+part of plan
 
 // The member that has this word before arranging.
 spec fn member_from(members: [Member], at: Int) -> Member? {
@@ -55,15 +55,14 @@ spec fn are_members(members: [Member], sorts: [Sort], heap: Memory, end: Int) ->
     }
 }
 
-// True if the written objects are all listed and laid out, or else none is listed.
+// True if the written objects are all listed and laid out.
 spec fn is_grouping(members: [Member], sorts: [Sort], written_start: Int, heap: Memory) -> Bool {
-  members.is_empty()
-    or (are_members(members, sorts, heap, sorts.size)
-      and is_laid_out(
-        members,
-        written_start,
-        written_start + count_before(sorts, :written, sorts.size),
-      ))
+  are_members(members, sorts, heap, sorts.size)
+    and is_laid_out(
+      members,
+      written_start,
+      written_start + count_before(sorts, :written, sorts.size),
+    )
 }
 
 // True if two members have the same label exactly when the same jobs write them.
@@ -111,13 +110,17 @@ proof fn skips_no_member(sorts: [Sort], heap: Memory, start: Int, end: Int) {
   if start < end { skips_no_member(sorts, heap, start, end - 1) }
 }
 
-proof fn plan_fits(sorts: [Sort], written_start: Int, members: [Member], heap: Memory) {
-  require heap.is_sound(), marks_whole_objects(sorts, heap)
-  require written_start >= count_before(sorts, :quiet, sorts.size)
-  require is_grouping(members, sorts, written_start, heap)
-  claim planned_moves(sorts, written_start, members, heap.words.size).fits(heap.layout)
+internal proof fn plan_fits(plan: Plan) {
+  spec sorts = plan.sorts()
+  spec written_start = plan.written.start
+  spec members = plan.members()
+  spec heap = plan.heap
 
-  if members.is_empty() {
+  require plan.is_sound()
+
+  claim plan.moves().fits(heap.layout)
+
+  if plan.order is :as_loaded {
     counted_plan_fits(sorts, written_start, members, heap)
   } else {
     prove every at, sort in sorts {
@@ -167,33 +170,26 @@ proof fn source_undoes_place(
   }
 }
 
-proof fn plan_groups(
-  sorts: [Sort],
-  written_start: Int,
-  members: [Member],
-  heap: Memory,
-  jobs: Jobs,
-) {
-  require heap.is_sound(), marks_written(sorts, heap, jobs)
-  require written_start >= count_before(sorts, :quiet, sorts.size)
-  require is_grouping(members, sorts, written_start, heap), have_writers(members, heap, jobs)
+proof fn plan_groups(plan: Plan, jobs: Jobs) {
+  spec sorts = plan.sorts()
+  spec members = plan.members()
+  spec heap = plan.heap
+
+  require plan.is_sound(), marks_written(sorts, heap, jobs), have_writers(members, heap, jobs)
   require if jobs.has_names() { are_members(members, sorts, heap, sorts.size) }
 
-  spec moves = planned_moves(sorts, written_start, members, heap.layout.size)
-  claim moves.groups(heap, jobs, written_start)
+  claim plan.moves().groups(heap, jobs, plan.written.start)
 
-  prove every at, to in moves.to {
-    if to is some(new) and new >= written_start { sorts[at] == :written }
-  }
-
-  // With no names, every written object has just the unnamed job, so there's nothing more to show.
+  written_go_above(plan)
   if jobs.has_names() {
-    prove every at, to in moves.to {
-      if to is some(new) and new >= written_start {
+    prove every at, to in plan.moves().to {
+      if to is some(new) and new >= plan.written.start {
         member_from(members, at) is some(member)
           and member.covers(new)
           and heap.layout[member.from] == heap.layout[at]
       }
     }
+  } else {
+    unnamed_writers_agree(jobs)
   }
 }

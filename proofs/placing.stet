@@ -1,6 +1,6 @@
 // Shows that sending each live word to its destination moves the objects whole.
 
-part of compactor
+part of plan
 
 // The address of the word that has `count` words of its sort before it.
 spec fn nth_word(sorts: [Sort], sort: Sort, count: Int, end: Int) -> Int {
@@ -84,45 +84,23 @@ proof fn counted_plan_fits(sorts: [Sort], written_start: Int, members: [Member],
   }
 }
 
-proof fn plan_separates(
-  sorts: [Sort],
-  written_start: Int,
-  members: [Member],
-  heap: Memory,
-  jobs: Jobs,
-  page_size: Int,
-) {
-  require heap.layout.size <= sorts.size,
-    page_size > 0,
-    is_grouping(members, sorts, written_start, heap)
-  require written_start >= count_before(sorts, :quiet, sorts.size)
-  require every sort in sorts {
-    sort != :written or (written_start * word_bytes) % page_size == 0
-  }
+internal proof fn plan_separates(plan: Plan, jobs: Jobs, page_size: Int) {
+  require plan.is_sound(), marks_written(plan.sorts(), plan.heap, jobs)
+  require page_size > 0, plan.starts_fresh_page(page_size)
+  claim plan.moves().separates(plan.heap, jobs, plan.written.start, page_size)
 
-  require every at, object in heap.layout {
-    sorts[at] == :garbage or (sorts[at] == :written) == jobs.is_written(object)
-  }
-
-  claim planned_moves(sorts, written_start, members, heap.layout.size)
-    .separates(heap, jobs, written_start, page_size)
+  written_go_above(plan)
 }
 
-// True if each word of this sort below `end` is in its place in `space`, and has been mended.
-spec fn has_gathered(
-  space: [Int],
-  sort: Sort,
-  end: Int,
-  sorts: [Sort],
-  heap: Memory,
-  moves: Moves,
-) -> Bool {
-  0 <= end <= sorts.size and every at in 0..end {
-    new = count_before(sorts, sort, at)
-    if sorts[at] == sort {
-      new < count_before(sorts, sort, end)
-        and new < space.size
-        and moves.mended(heap, at) == space[new]
+// The written words go to their own area, and no others do.
+proof fn written_go_above(plan: Plan) {
+  require plan.is_sound()
+  claim every at, to in plan.moves().to {
+    if to is some(new) {
+      (new >= plan.written.start) == (plan.sorts()[at] == :written)
     }
+  } by {
+    cases member_from(plan.members(), at) is none
+    if plan.sorts()[at] == :quiet { count_grows(plan.sorts(), :quiet, at, plan.sorts().size) }
   }
 }
