@@ -1,7 +1,7 @@
 // Decides where each object that's kept will go.
 //
-// A quiet object's new address is the number of quiet words before it, which the blocks give. So
-// does a written one's, from the start of their area, unless they're grouped by their writers.
+// A quiet object's new address is the number of quiet words before it, which the blocks give. The
+// written ones are counted likewise within their own area, unless they're grouped by their writers.
 
 part proofs/grouping, proofs/placing
 
