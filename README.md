@@ -1,12 +1,25 @@
 # forkheap
 
-A collector for workers that are cloned from one large heap. They share its simulated pages until one
-writes to them. forkheap watches a rehearsal to learn which objects get written, and compacts the heap
-so that those sit together and the quiet ones fill their own pages. Each worker then collects its
-private objects, scanning only the shared pages that it has changed.
+forkheap is for a program that loads a lot of data once, and then has many workers use it. The workers
+share the data's memory, which is divided into simulated pages, and a worker gets its own copy of a page
+only when it writes to it. If the objects that get written are scattered, each worker copies most of the
+pages. forkheap moves those objects together beforehand, so that each worker copies only a few.
 
-Add it to a program with `stet add DIR scope/forkheap`, where DIR is this folder. Then add the line
-`may use Random`, indented, below its entry in your package.stet.
+## How to use it
+1. **Load a heap** with objects. An object has a fixed count of references to other objects, and a fixed
+   count of 64-bit numbers. It also has a *kind*, such as "account", by which reports describe it. Give
+   some of the objects names, which are called *roots*. Workers find all of the data by starting from those.
+2. **Rehearse the job** that the workers will do. A *rehearsal* runs it once in a throwaway worker, and
+   discards its changes. An object that it wrote to, even once, is *written*. The others are *quiet*.
+3. **Arrange the heap.** That drops the objects that no root leads to, and puts the written ones on pages
+   apart from the quiet ones. The result is a *snapshot*, which never changes.
+4. **Clone workers** from the snapshot. Each sees only its own writes. It can also make *private* objects,
+   and *collect* them, which frees those that it no longer needs without copying any shared page.
+5. **Read the report,** which says how many pages the workers copied, and which writes were to blame.
+
+To add the package to your program, run `stet add DIR scope/forkheap`, where DIR is this folder. Then add
+the line `may use Random`, indented, below its entry in your package.stet. Put this in src/main.stet, and
+run it with `stet run src/main.stet`:
 
 ```stet
 import scope/forkheap { Heap, Worker }
@@ -39,12 +52,26 @@ Pages copied: 30
 Copies  Kind     Fields  In rehearsal
     30  account  ref 0   written
 ```
-A row that ends in `quiet` is a write that the rehearsal missed. demo/ is a larger example, of a bank's
-reporting team: `stet build demo/main.stet -o tmp/demo && tmp/demo`.
+Each worker copied just the page that holds the account. A row that ends in `quiet` would be a write that
+the rehearsal missed. For a larger example, of a bank's reporting team, run
+`stet build demo/main.stet -o tmp/demo && tmp/demo` in this folder.
+
+## Two warnings
+**A `Ref`, which is how your code refers to an object, goes stale when objects move.** `arrange` moves
+them all, and `collect` moves that worker's private ones. A Ref doesn't keep its object alive either. So
+get a new one from a root or a field afterward. A call that's given a stale Ref fails with a `Problem`.
+Take most care with Refs from loading, which still work in a rehearsal, but not in a cloned worker.
+
+**In an isolated task or a pool's task, finish loading before you rehearse.** There, Stet copies the whole
+heap whenever you switch from loading to rehearsing, or back. `arrange` copies it too, and does so twice
+if it comes straight after a rehearsal. Each copy takes about 0.3 s for a GiB, and holds the heap twice
+for that moment. Reading the heap or declaring writes isn't loading. From `main`, nothing is copied.
 
 ## Naming jobs
-If your workers do different jobs, name them. An object's *writers* are the jobs that wrote it in
-rehearsal or declared its kind, and arranging puts objects with the same writers side by side.
+If your workers do different jobs, give each job a name when you rehearse it. For a job that you can't
+rehearse, you can *declare* that it writes every object of some kind. An object's *writers* are the jobs
+that wrote it in rehearsal or declared its kind. Arranging puts objects with the same writers side by
+side, in a *group*, so a worker copies few pages of other jobs' objects.
 
 ```stet
 import scope/forkheap { Heap, Worker }
@@ -93,13 +120,11 @@ A name is any text, compared exactly, and there's no limit on the number of jobs
 name, and all that's rehearsed or declared with no name counts as one more job.
 
 ## The calls
-An object is a fixed count of references and a fixed count of 64-bit numbers.
-
 | On | Call | What it does |
 |-|-|-|
 | Heap | `new(page_size)` | Makes an empty heap. Pages are 4,096 bytes, or a power of two from 64 bytes to 1 GiB. |
 | | `kind(name)`, `allocate(kind, refs, numbers)` | Makes an object. Reports describe it by its kind. |
-| | `rehearse(job, job_name)` | Runs the job in a throwaway worker, and notes what it writes. A job's rehearsals add up. The name is optional. |
+| | `rehearse(job, job_name)` | Runs the job in a throwaway worker, and notes what it writes. A job's rehearsals add up, even those that fail. The name is optional. |
 | | `declare_writes(kind, job_name)` | Counts every object of the kind, loaded before or after, as written by the job. The name is optional. |
 | | `arrange()` | Drops what no root leads to, compacts the rest, and returns a Snapshot. |
 | Heap, Worker | `number`, `set_number`, `ref`, `set_ref` | Reads or writes a field. `number_count` and `ref_count` say how many there are. |
@@ -113,29 +138,24 @@ An object is a fixed count of references and a fixed count of 64-bit numbers.
 | | `start_over()` | Undoes the worker's writes and its changes to roots, and frees its copied pages and private objects. It keeps its job. |
 | | `private_bytes()`, `pages_copied()`, `report()` | Says what this worker costs. |
 
-**A `Ref` doesn't keep its object alive, and goes stale when objects move.** `arrange` moves them all,
-and `collect` moves that worker's private ones. Get a new Ref from a root or a field. A stale Ref,
-another worker's private one, another heap's, or a field that doesn't exist fails with a `Problem`.
+A call fails with a `Problem` if it's given a stale Ref, another worker's private one, another heap's, or
+a field that doesn't exist. A heap can have 2,048 kinds, and an object can have 67,108,863 references and
+as many numbers. The package's only port is `Random`, which `Heap.new` uses to tell one heap's Refs from
+another's.
 
-**To run one scenario after another in a worker, call `start_over()` between them.** The worker then
-reads and reports just what a new one would. Refs to shared objects last, so look up your tables once.
-Refs to private objects go stale. In a rehearsal, what every scenario wrote counts as written.
+To run one scenario after another in a worker, call `start_over()` between them. The worker then reads
+and reports just what a new one would. Refs to shared objects last, so you can look up your tables once,
+but Refs to private objects go stale. In a rehearsal, what every scenario wrote counts as written.
 
-A heap can have 2,048 kinds, and an object 67,108,863 references and as many numbers. The package's
-only port is `Random`, which `Heap.new` uses to tell one heap's Refs from another's. Heaps that are
-given the same fake randomness may confuse their Refs.
+### Using Refs as keys
+Two Refs that a worker accepts are equal exactly when they mean the same object, and a Ref that it refuses
+equals none that it accepts. Comparing never fails with a `Problem`, so a map whose keys have gone stale
+just finds nothing. **A map that you fill while loading will pass its rehearsal, and then find nothing in
+the workers.**
 
-## Comparing Refs
-**Two Refs that a worker accepts are equal exactly when they mean the same object, and a Ref that it
-refuses equals none that it accepts.** Comparing never fails with a `Problem`, so a map whose keys have
-gone stale just finds nothing.
-
-**Careful: Refs from loading still work in a rehearsal, but not in a cloned worker.** A map that you fill
-while loading will pass its rehearsal, and then find nothing in the workers.
-
-To serve all of a snapshot's workers, build the map after arranging, from any one of them. They have the
-same Refs to shared objects, and those last through `collect` and `start_over`. A private object's Ref
-is one worker's own, and lasts through neither.
+So build the map after arranging, from any one of the snapshot's workers. They all have the same Refs to
+shared objects, and those last through `collect` and `start_over`. A private object's Ref is one worker's
+own, and lasts through neither.
 
 ```stet
 import scope/forkheap { Heap, Ref, Worker }
@@ -165,79 +185,8 @@ fn main() {
 }
 ```
 
-## Speed
-`stet build bench/main.stet -o tmp/bench && tmp/bench 4096` runs the demo's job on 4 GiB. On four cores:
-
-| Stage | Time |
-|-|-|
-| Load 21 million objects | 5 to 10 s |
-| Rehearse | 2 to 4 s |
-| Arrange | 3 to 4 s, or 15 to 17 s for a random graph of 67 million objects |
-| Clone 30 workers | under 10 ms |
-| Collect a worker that has 392,000 live private objects | under 10 ms |
-
-Each worker copies 3,065 pages, against 392,235 without arranging. The bank's run peaks at 5.6 GiB, in
-the rehearsal, which copies pages as an unarranged worker would. The benchmark then reaches 6.4 GiB as it
-loads the random graph, for which it keeps 1.5 GiB of Refs.
-
-`stet build bench/jobs.stet -o tmp/jobs && tmp/jobs 4096` measures named jobs on 4 GiB, with 20 million
-securities and 396,000 positions. Each pair of figures is with no names, and then with them.
-
-| Jobs | Workers | Pages copied | Rehearse | Arrange |
-|-|-|-|-|-|
-| Daily, and month end, which writes 4 million securities | 30 daily | 6,123,300 → 92,790 | 2.1 s → 2.2 s | 2.1 s → 3.8 s |
-| 30 desks | One each | 92,790 → 3,122 | 1.2 s → 1.4 s | 1.6 s → 1.8 s |
-| 1,000 desks | One each | 395,850 → 4,065 | 0.7 s → 0.8 s | 1.6 s → 1.8 s |
-
-Starting over takes time by what the worker changed. Measured by hand on 4 GiB, it takes under 1 µs
-after a scenario that copied one page, under 10 µs after 1,000, and about 20 ms after all million.
-
-### What rehearsals cost
-A rehearsal that follows another, with no loading between them, takes time by what its job does. Reading
-the heap or declaring writes isn't loading. 100,000 rehearsals of one write each take 0.1 s, on 20 MiB
-or on 4 GiB. These costs are left:
-- The first rehearsal after loading may make a page table, of 4 bytes a page, which is kept until
-  `arrange`. That takes under 1 ms on 4 GiB.
-- **In an isolated task or a pool's task, Stet copies the whole heap each time it's frozen or unfrozen.**
-  The first rehearsal after loading makes one copy, and loading again makes another. `arrange` makes one,
-  or two straight after a rehearsal. Each takes about 0.3 s for a GiB, and holds the heap twice for that
-  moment. So do all of the loading there before you rehearse. From `main`, nothing is copied.
-- Once a named job has written an eighth as much again, that rehearsal also sorts all that it wrote.
-
-### Planning for memory
-Allow for these, beside the heap and the pages that a rehearsal copies. They were measured by hand.
-- Arranging moves the quiet objects in place, but holds the written ones twice for a moment. One write
-  makes a whole object written, so a heap of a few large, written tables needs twice its size.
-- Arranging's marks take 1/16 of the heap's size, and noting what's written up to 1/64.
-- Arranging gives the garbage's memory back only if that was more than half of the heap.
-
-If any job has a name, add these. They hold however large the jobs are, and however they overlap.
-
-| For each | Memory | Held |
-|-|-|-|
-| Job | About 250 bytes, its name, and 8 bytes for each kind that it declares | As long as the snapshot |
-| Object that a named job wrote, counted once for each such job | 4 bytes, or up to 6 if the job is rehearsed in small parts | Until `arrange`, or for a group's first object, as long as the snapshot |
-| Written object, rehearsed or declared | 24 bytes | In `arrange` |
-| Group of objects with the same writers | About 100 bytes | In `arrange`, and then the snapshot keeps 24 |
-| 64 bytes of the heap | Up to 2 bytes | Until `arrange` ends |
-
-Comparing the writers also takes 16 bytes for each rehearsed object, and 16 more for each of its writers,
-up to 12 of them among a thousand jobs. That's freed before the written objects are held twice, so allow
-for just the larger of the two. As a named rehearsal ends, it briefly takes up to 32 bytes for each
-object that its job has written.
-
-So a large job costs by its size, even if another writes the same objects: thirty that each write 20
-million take 2.2 GiB. Declaring their kind instead costs a job nothing for each object. Arranging takes
-time by the same count of writes, and a little more for each doubling of the number of jobs.
-
-| Heap | Named jobs | Peak | Rehearse | Arrange |
-|-|-|-|-|-|
-| 20,000 positions, 0.8 MiB | 1,000 that each write a random half | 49 MiB | 0.9 s | 0.7 s |
-| 396,000 positions, 15 MiB | 1,000 that each write a random tenth | 269 MiB | 9 s | 6 s |
-| 20 million positions, 762 MiB | One that writes them all | 1,898 MiB, or 1,450 with no name | 1.1 s | 4.5 s |
-| 20 million securities, 4 GiB | 1,000 desks that each declare them all | 8.6 GiB | 0.8 s | 8 s |
-
 ## What's proved
+Stet's prover has proved each of these, within the limits that follow the list.
 - **Collecting** never copies a shared page. It keeps every private object that a root or a shared
   object leads to, and every chain of references from those reads the same numbers afterward. In a
   copied page it changes only the references to private objects.
@@ -269,21 +218,19 @@ time by the same count of writes, and a little more for each doubling of the num
   that it refuses equals none that it accepts. A Ref to a shared object means that object in all of a
   snapshot's workers, and a rehearsal's worker accepts the Refs from loading.
 
-A heap or a worker is *sound* if its objects don't overlap, and every root and reference leads to an
-object or is empty. memory.stet defines that, and moves.stet defines moving objects unharmed. paths.stet
-shows that such a move leaves every chain of references reading the same.
-
 ### Where the proofs stop
 - They're about calls that return. Nothing proves that a call ends, or that it doesn't panic.
-- Each is about one call, and many assume a sound heap or worker, and Refs that point at its objects.
-  It's proved that a new heap is sound, that each call keeps it so, and that `allocate`, `root` and `ref`
-  return only such Refs. But no claim joins those steps over a whole program, or over a rehearsal's job,
-  which is your code.
+- Each is about one call. Many assume that the heap or the worker is *sound*, which means that its objects
+  don't overlap, and that every root and reference leads to an object or is empty. They also assume that
+  the Refs that it accepts point at its objects. It's proved that a new heap is sound, that each call
+  keeps it so, and that `allocate`, `root` and `ref` return only such Refs. But no claim joins those steps
+  over a whole program, or over a rehearsal's job, which is your code.
 - Heaps are told apart by a random 63-bit number, and workers by that number plus a count. The proofs
   take it that those of different heaps never coincide. A fake `Random` whose bytes repeat, or give
   numbers close together, would break that, so give all of a test's heaps one `FakeRandom`, or none.
 
 ## What's only tested
+Tests check these, but nothing proves them.
 - That garbage is freed, and the sizes that `collect`, `bytes` and `private_bytes` give.
 - That a new heap starts with no kind declared. Keeping quiet objects off the written pages relies on it.
 - That naming jobs doesn't change the snapshot's size.
@@ -309,3 +256,36 @@ shows that such a move leaves every chain of references reading the same.
 
 A Ref's owner and age, a field's index, and the indexes and sums that the compiler can't prove are
 checked at run time, on every call.
+
+## Planning for memory
+These figures were measured by hand. [bench/README.md](bench/README.md) has times and peaks for whole runs.
+
+Beside the heap itself, allow for the following.
+- A rehearsal copies every page that its job writes to, and frees them when it ends. The heap isn't
+  arranged yet, so that can be far more than a worker will copy.
+- Arranging holds the written objects twice for a moment. One write makes a whole object written, so a
+  heap of a few large, written tables needs twice its size.
+- Arranging also takes 1/16 of the heap's size to work in, and remembering what's written takes up to 1/64.
+- Arranging gives back the memory of the objects that it drops only if they were over half of the heap.
+- Each worker takes 4 bytes for every page of the snapshot, as well as its copied pages and its private
+  objects. A heap that's been rehearsed keeps 4 bytes a page too, until it's arranged.
+
+If any job has a name, add the following. They hold however large the jobs are, and however they overlap.
+
+| For each | Allow | For how long |
+|-|-|-|
+| Job | About 250 bytes, its name, and 8 bytes for each kind that it declares | As long as the snapshot |
+| Object that a named job wrote, counted once for each such job | 4 bytes, or up to 6 if the job is rehearsed in small parts | Until `arrange`, or for a group's first object, as long as the snapshot |
+| Written object, whether rehearsed or declared | 24 bytes | During `arrange` |
+| Group | About 100 bytes | During `arrange`, and then the snapshot keeps 24 |
+| 64 bytes of the heap | Up to 2 bytes | Until `arrange` ends |
+
+Names also cause two brief peaks.
+- As a named rehearsal ends, it may take 32 bytes for each object that its job has written so far.
+- To form the groups, arranging takes 16 bytes for each object that was written in rehearsal, and 16 more
+  for each of its writers. Among a thousand jobs, count no more than 12 writers. That memory is freed
+  before the written objects are held twice, so allow for just the larger of the two.
+
+So a large job costs memory by its size, even if another job writes the same objects. Thirty jobs that
+each write 20 million objects take 2.2 GiB. If they declare those objects' kind instead, a job costs
+nothing for each object.
