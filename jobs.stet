@@ -82,16 +82,6 @@ internal spec fn Jobs.have_same_writers(self, a: Object, b: Object) -> Bool {
   every name: Text { @is_writer(name, a) == @is_writer(name, b) }
 }
 
-// With no names, every written object has just the unnamed job for its writer.
-internal proof fn unnamed_writers_agree(jobs: Jobs) {
-  require not jobs.has_names()
-  claim every a: Object {
-    every b: Object {
-      if jobs.is_written(a) and jobs.is_written(b) { jobs.have_same_writers(a, b) }
-    }
-  }
-}
-
 // True if the known names are the earlier ones and this one.
 spec fn Jobs.has_added_name(self, earlier: Jobs, name: Str) -> Bool {
   every other: Text {

@@ -10,7 +10,7 @@ import ./blocks {
   destinations_differ, is_planned, is_written, plan_moves, skip_unwritten, sorts_of,
 }
 import ./groups { Group, Member, MemberIndex, are_same_members, is_covered, is_laid_out, lay_out }
-import ./jobs { Jobs, unnamed_writers_agree }
+import ./jobs { Jobs }
 import ./marking { is_fully_marked, is_marked, marks_whole_objects, marks_written }
 import ./memory { Memory, Object }
 import ./moves { Moves }

@@ -181,6 +181,8 @@ proof fn plan_groups(plan: Plan, jobs: Jobs) {
   claim plan.moves().groups(heap, jobs, plan.written.start)
 
   written_go_above(plan)
+
+  // With no names, every written object has just the unnamed job, so there's nothing more to show.
   if jobs.has_names() {
     prove every at, to in plan.moves().to {
       if to is some(new) and new >= plan.written.start {
@@ -189,7 +191,5 @@ proof fn plan_groups(plan: Plan, jobs: Jobs) {
           and heap.layout[member.from] == heap.layout[at]
       }
     }
-  } else {
-    unnamed_writers_agree(jobs)
   }
 }

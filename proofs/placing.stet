@@ -100,7 +100,6 @@ proof fn written_go_above(plan: Plan) {
       (new >= plan.written.start) == (plan.sorts()[at] == :written)
     }
   } by {
-    cases member_from(plan.members(), at) is none
     if plan.sorts()[at] == :quiet { count_grows(plan.sorts(), :quiet, at, plan.sorts().size) }
   }
 }
