@@ -7,7 +7,7 @@ None.
 1. A worker's collection never causes a shared page to be copied.
 2. A collection loses nothing that the worker can still reach, even a private object that's held only
    by a changed shared object.
-3. Nothing that one worker does, whether it writes or starts over, is visible to the others.
+3. Nothing that one worker does is visible to the others, whether it writes, changes a root or starts over.
 4. After starting over, a worker reads and reports just what a new worker for the same job would.
 5. Arranging the heap loses and changes nothing that the roots reach.
 6. No object that a job wrote in rehearsal, or declared, shares a page with a quiet one.
@@ -35,9 +35,6 @@ None.
 - A rehearsal's own worker has no job, and reports every write as `written`.
 - Declaring a kind keeps nothing alive, and repeating it changes nothing.
 - A job that wrote nothing in its rehearsal can still have workers cloned for it.
-- A worker never frees a shared object. So a private object that one holds survives even if the worker
-  has no root that leads there.
-- A worker's roots are its own.
 - A Ref to a private object stays stale for good, even once a new object has the same address.
 - Any stale Ref is refused with the text `the object may have moved or been freed since this reference
   was made; if it was kept, get it again from a root`.

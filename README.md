@@ -134,7 +134,7 @@ name, and all that's rehearsed or declared with no name counts as one more job.
 | | `report(workers)` | Returns the pages shared, the pages copied, and the write that caused each copy. |
 | | `pages_of(ref)`, `bytes()` | Says where a shared object lies, or how large the snapshot is. |
 | Worker | `allocate(refs, numbers)` | Makes a private object. |
-| | `collect()` | Frees the private objects that no root or shared object leads to. It runs only when you call it. |
+| | `collect()` | Frees the private objects that no root or shared object leads to, and never frees a shared object. It runs only when you call it. |
 | | `start_over()` | Undoes the worker's writes and its changes to roots, and frees its copied pages and private objects. It keeps its job. |
 | | `private_bytes()`, `pages_copied()`, `report()` | Says what this worker costs. |
 
